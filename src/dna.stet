@@ -1,0 +1,40 @@
+// The four letters of DNA, and strings of them.
+
+pub table Base | letter: u8 {
+  a            | 'A'
+  c            | 'C'
+  g            | 'G'
+  t            | 'T'
+}
+
+// Returns the base that pairs with this one on the other strand.
+pub fn Base.complement(self) -> Base {
+  match self {
+    :a => :t
+    :c => :g
+    :g => :c
+    :t => :a
+  }
+}
+
+// Returns the same stretch of DNA as it's read on the other strand.
+pub fn reverse_complement(bases: [Base]) -> List<Base> {
+  claim result.size == bases.size
+  claim every i in 0..bases.size { result[i] == bases[bases.size - 1 - i].complement() }
+
+  bases.reversed().map(base => base.complement())
+}
+
+// Reads letters of either case. Returns none if there's any but A, C, G and T.
+pub fn parse(letters: Str) -> List<Base>? {
+  var bases = List<Base>()
+  for letter in letters.upper_ascii().bytes {
+    bases.push(try Base.all.first_where(base => base.letter == letter))
+  }
+
+  bases
+}
+
+pub fn text(bases: [Base]) -> Text {
+  bases.map(base => base.letter).into_text() else panic("the letters are ASCII")
+}
