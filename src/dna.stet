@@ -1,4 +1,5 @@
 // The four letters of DNA, and strings of them.
+import random
 
 pub table Base | letter: u8 {
   a            | 'A'
@@ -37,4 +38,12 @@ pub fn parse(letters: Str) -> List<Base>? {
 
 pub fn text(bases: [Base]) -> Text {
   bases.map(base => base.letter).into_text() else panic("the letters are ASCII")
+}
+
+// Each base is G or C with the probability `gc_content`.
+pub fn random_bases(edit rng: random.Rng, count: Size, gc_content: F64) -> List<Base> {
+  List.filled_by(count, _ => {
+    pair: [Base; 2] = if rng.float() < gc_content { [:g, :c] } else { [:a, :t] }
+    pair[rng.below(2)]
+  })
 }

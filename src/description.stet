@@ -1,0 +1,55 @@
+// The JSON file that the user writes. Its positions count the reference's bases from 1.
+import json { Json }
+import ./dna { Base }
+
+// SAM and BAM files can't hold a position above 2^31 - 1.
+pub type Count = Int where 1 <= it <= 2_147_483_647
+pub type Position = Count
+pub type Fraction = F64 where 0.0 <= it <= 1.0, "must be from 0 to 1"
+
+// The size leaves room for a suffix within the 255 bytes of a file's name or a read's.
+pub type Name = Text
+  where is_name(it),
+    "must be 1 to 200 letters, digits, dots, dashes or underscores, and begin with a letter or digit"
+
+pub type Letters = Text where is_dna(it), "must be one or more of the letters A, C, G and T"
+
+pub data Description { seed: Int, reference: Reference }
+
+pub data Reference {
+  name: Name = "chr1",
+  length: Count,
+  gc_content: Fraction = 0.5,
+  repeats: List<Repeat> = [],
+}
+
+// A unit, given or random, that's written `copies` times in a row at each of the positions.
+pub data Repeat {
+  at: Positions,
+  unit: Letters? = none,
+  unit_length: Count? = none,
+  copies: Count = 1,
+} where (unit is none) != (unit_length is none), "needs either unit or unit_length"
+
+pub type Positions = List<Position> where not it.is_empty(), "needs at least one position"
+
+pub Description is Json
+
+// A description that's well formed, but asks for something that can't be made.
+pub data Refusal { message: Text }
+
+pub fn parse(source: [u8]) -> Description {
+  json.decode_strict<Description>(source) catch e { fail Refusal { message: "{e}" } }
+}
+
+pub fn to_bases(letters: Letters) -> List<Base> {
+  dna.parse(letters) else panic("the type allows only DNA")
+}
+
+fn is_dna(text: Str) -> Bool { not text.is_empty() and dna.parse(text) is not none }
+
+fn is_name(text: Str) -> Bool {
+  1 <= text.size <= 200
+    and (text[0].is_letter() or text[0].is_digit())
+    and text.bytes.all(byte => byte.is_letter() or byte.is_digit() or byte is '.' | '-' | '_')
+}
