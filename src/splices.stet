@@ -84,3 +84,9 @@ pub fn apply(reference: [Base], splices: [Splice]) -> List<Base> {
   bases.extend(reference[done..])
   bases
 }
+
+// Past the last splice, the reference is copied as it is.
+pub proof fn rest_is_copied(reference: [Base], splices: [Splice], from: Int, to: Int) {
+  require 0 <= from <= to <= reference.size, every splice in splices { splice.end <= from }
+  claim applied(reference, splices, to) == applied(reference, splices, from) + reference[from..to]
+}

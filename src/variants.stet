@@ -1,0 +1,175 @@
+// Plants changes in the reference, and works out how the answers list them.
+import ./dna { Base }
+import ./splices { Splice, applied, are_in_order, spliced }
+
+pub type Kind = substitution | insertion | deletion | inversion
+
+// A change at the place where the description puts it.
+pub data Change { kind: Kind, splice: Splice }
+
+// A change and its answer. `reported` is where it's said to be, and `record` is the same as a line
+// of VCF gives it, where neither the old bases nor the new ones may be empty.
+pub data Variant { change: Change, reported: Splice, record: Splice }
+
+// The variants go from left to right.
+pub data Planted { bases: List<Base>, variants: List<Variant> }
+
+pub data Overlap { first: Variant, second: Variant }
+
+// A variant's span is the part of the reference that no other may share. It covers its record, the
+// place where it was described, and the part of a repeat that it slid over between the two.
+pub fn Variant.span_start(self) -> Int { @record.start }
+
+pub fn Variant.span_end(self) -> Int { max(@record.end, @change.splice.end) }
+
+spec fn do_overlap(a: Variant, b: Variant) -> Bool {
+  a.span_start() < b.span_end() and b.span_start() < a.span_end()
+}
+
+// Whether a change is inside the reference, and leaves a base for its record to name.
+pub fn Change.fits(self, reference_size: Int) -> Bool {
+  @splice.end <= reference_size
+    and @splice.end - @splice.start < reference_size + @splice.bases.size
+    and reference_size > 0
+}
+
+// Whether the record makes the same difference to the reference as the change does.
+spec fn is_faithful(reference: [Base], variant: Variant) -> Bool {
+  variant.span_end() <= reference.size
+    and variant.record.start <= variant.change.splice.start
+    and variant.record.start < variant.record.end
+    and spliced(reference, variant.record) == spliced(reference, variant.change.splice)
+}
+
+// Whether an insertion or a deletion is reported as far left as it can be, and the others where
+// they were described.
+spec fn is_well_placed(reference: [Base], variant: Variant) -> Bool {
+  if variant.change.kind is :substitution | :inversion {
+    return variant.reported == variant.change.splice
+  }
+
+  splices.are_equivalent(reference, variant.reported, variant.change.splice)
+    and every other: Splice {
+      if splices.are_equivalent(reference, other, variant.change.splice) {
+        variant.reported.start <= other.start
+      }
+    }
+}
+
+// Whether the record is the reported splice, with at most one more base of the reference.
+spec fn is_anchored(variant: Variant) -> Bool {
+  variant.record.start <= variant.reported.start
+    and variant.reported.end <= variant.record.end
+    and variant.record.end - variant.record.start
+      <= variant.reported.end - variant.reported.start + 1
+}
+
+fn Variant.of(reference: [Base], change: Change) -> Variant {
+  require change.fits(reference.size)
+  claim result.change == change
+  claim is_faithful(reference, result)
+  claim is_well_placed(reference, result)
+  claim is_anchored(result)
+
+  reported = match change.kind {
+    :insertion | :deletion => splices.leftmost(reference, change.splice)
+    :substitution | :inversion => change.splice
+  }
+
+  Variant { change, reported, record: anchored(reference, reported) }
+}
+
+// VCF adds the base before an insertion or a deletion to both sides, or the base after it at the
+// very start of the reference.
+fn anchored(reference: [Base], splice: Splice) -> Splice {
+  if splice.start < splice.end and not splice.bases.is_empty() { return splice }
+  if splice.start == 0 {
+    return Splice { start: 0, end: splice.end + 1, bases: splice.bases + [reference[splice.end]] }
+  }
+
+  start = splice.start - 1
+  Splice { start, end: splice.end, bases: reference[start..splice.start] + splice.bases }
+}
+
+spec fn are_apart(variants: [Variant]) -> Bool {
+  every j in 0..variants.size {
+    every i in 0..j { variants[i].span_end() <= variants[j].span_start() }
+  }
+}
+
+// Puts the variants in order from left to right, unless two of them overlap.
+fn arrange(edit variants: List<Variant>) {
+  proved require every variant in variants { variant.span_start() < variant.span_end() }
+  claim is_permutation(variants, old variants)
+  claim if succeeds { are_apart(variants) }
+  claim fails == any j in 0..variants.size {
+    any i in 0..j { do_overlap(variants[i], variants[j]) }
+  }
+
+  variants.sort_by(variant => variant.span_start())
+  for i in 1..variants.size {
+    if variants[i - 1].span_end() > variants[i].span_start() {
+      fail Overlap { first: variants[i - 1], second: variants[i] }
+    }
+  }
+}
+
+pub spec fn records(variants: [Variant]) -> [Splice] { variants.map(variant => variant.record) }
+
+pub spec fn as_described(variants: [Variant]) -> [Splice] {
+  variants.map(variant => variant.change.splice)
+}
+
+pub fn plant(reference: [Base], changes: [Change]) -> Planted {
+  require changes.all(change => change.fits(reference.size))
+
+  // Each change is listed once, and at the right place.
+  claim if succeeds {
+    is_permutation(result.variants.map(variant => variant.change), changes)
+      and every variant in result.variants {
+        is_well_placed(reference, variant) and is_anchored(variant)
+      }
+  }
+
+  // The listed changes give the sample, and so do the changes as they were described.
+  claim if succeeds {
+    result.bases == applied(reference, records(result.variants), reference.size)
+  }
+
+  claim if succeeds {
+    result.bases == applied(reference, as_described(result.variants), reference.size)
+  }
+
+  // No two of them overlap, either as they're listed or as they were described.
+  claim if succeeds {
+    are_in_order(records(result.variants), reference.size)
+      and are_in_order(as_described(result.variants), reference.size)
+      and are_apart(result.variants)
+  }
+
+  var variants = changes.map(change => Variant.of(reference, change))
+  arrange(edit variants)
+  proof records_give_the_same(reference, variants, reference.size)
+  Planted { bases: splices.apply(reference, variants.map(variant => variant.record)), variants }
+}
+
+proof fn records_give_the_same(reference: [Base], variants: [Variant], end: Int) {
+  require are_apart(variants), 0 <= end <= reference.size
+  require every variant in variants {
+    is_faithful(reference, variant) and variant.span_end() <= end
+  }
+
+  claim applied(reference, records(variants), end)
+    == applied(reference, as_described(variants), end)
+
+  if variants.last() is some(last) {
+    before = variants[..variants.size - 1]
+    records_give_the_same(reference, before, last.record.start)
+    splices.rest_is_copied(
+      reference,
+      as_described(before),
+      last.record.start,
+      last.change.splice.start,
+    )
+  }
+}
