@@ -3,8 +3,11 @@ import json { Json }
 import ./dna { Base }
 
 // SAM and BAM files can't hold a position above 2^31 - 1.
-pub type Count = Int where 1 <= it <= 2_147_483_647
+const max_position = 2_147_483_647
+
+pub type Count = Int where 1 <= it <= max_position
 pub type Position = Count
+pub type Gap = Int where 0 <= it <= max_position
 pub type Fraction = F64 where 0.0 <= it <= 1.0, "must be from 0 to 1"
 
 // The size leaves room for a suffix within the 255 bytes of a file's name or a read's.
@@ -12,9 +15,15 @@ pub type Name = Text
   where is_name(it),
     "must be 1 to 200 letters, digits, dots, dashes or underscores, and begin with a letter or digit"
 
+pub type Letter = Text where it.size == 1 and is_dna(it), "must be A, C, G or T"
 pub type Letters = Text where is_dna(it), "must be one or more of the letters A, C, G and T"
 
-pub data Description { seed: Int, reference: Reference }
+pub data Description { seed: Int, reference: Reference, samples: Samples = [] }
+
+// Names become file names, and some disks don't tell upper case from lower.
+pub type Samples = List<Sample>
+  where Set.of(it.map(sample => sample.name.lower_ascii())).size == it.size,
+    "must have different names, even if case is ignored"
 
 pub data Reference {
   name: Name = "chr1",
@@ -33,7 +42,25 @@ pub data Repeat {
 
 pub type Positions = List<Position> where not it.is_empty(), "needs at least one position"
 
+pub data Sample { name: Name, changes: List<Change> = [] }
+
+pub type Change =
+  | substitution(Substitution)
+  | insertion(Insertion)
+  | deletion(Section)
+  | inversion(Section)
+
+// With no `base`, one of the three others is chosen at random.
+pub data Substitution { at: Position, base: Letter? = none }
+
+// Given or random bases. With `after` at 0, they go before the reference's first base.
+pub data Insertion { after: Gap, bases: Letters? = none, length: Count? = none }
+  where (bases is none) != (length is none), "needs either bases or length"
+
+pub data Section { at: Position, length: Count }
+
 pub Description is Json
+pub Change is Json { tag = :member("type") }
 
 // A description that's well formed, but asks for something that can't be made.
 pub data Refusal { message: Text }

@@ -47,3 +47,10 @@ pub fn random_bases(edit rng: random.Rng, count: Size, gc_content: F64) -> List<
     pair[rng.below(2)]
   })
 }
+
+// Returns one of the three other bases, each equally likely.
+pub fn Base.random_other(self, edit rng: random.Rng) -> Base {
+  claim result != self
+
+  Base.all[(Int(self) + rng.between(1, 3)) % 4]
+}

@@ -3,7 +3,7 @@ import ./description { Count, Reference, Refusal, Repeat }
 import ./dna { Base }
 import ./seeds
 
-pub data Genome { name: Text, bases: List<Base>, stretches: List<Stretch> }
+pub data Genome { name: Text, gc_content: F64, bases: List<Base>, stretches: List<Stretch> }
 
 // One of the places where a repeat is written. `repeat` is its index in the description.
 pub data Stretch { repeat: Size, start: Int, end: Int }
@@ -18,7 +18,7 @@ pub fn invent(seed: Int, reference: Reference) -> Genome {
     for at in stretch.start..stretch.end { bases[at] = unit[(at - stretch.start) % unit.size] }
   }
 
-  Genome { name: reference.name, bases, stretches }
+  Genome { name: reference.name, gc_content: reference.gc_content, bases, stretches }
 }
 
 // Returns the stretches from left to right. One that overwrote another would spoil its repeat.

@@ -7,6 +7,7 @@ import system
 import ./description { Description, Refusal }
 import ./formats
 import ./genome
+import ./samples
 
 // Invents a small genome and samples of it, and writes their reads with the exact answers.
 data Options {
@@ -33,6 +34,12 @@ fn save_dataset(out: Path, wanted: Description) {
   file_trees.save_tree_with(out, options, tree => {
     add_file(edit tree, "reference.fa", formats.fasta(reference.name, reference.bases))
     add_file(edit tree, "answers/repeats.bed", formats.repeats_bed(reference))
+    for sample in wanted.samples {
+      name = sample.name
+      planted = samples.build(wanted.seed, reference, sample)
+      add_file(edit tree, "answers/{name}.fa", formats.fasta(name, planted.bases))
+      add_file(edit tree, "answers/{name}.vcf", formats.vcf(reference, name, planted.variants))
+    }
   })
 }
 

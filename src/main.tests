@@ -3,7 +3,7 @@ import server/scenarios {
   CommandResult, check_all_or_nothing, check_concurrent, read_file, run_command, write_file,
 }
 
-const small = `{"seed": 1, "reference": {"length": 70, "repeats": [{"at": [1], "unit": "GATTACA", "copies": 10}]}}`
+const small: Str = embed "../test/small.json"
 
 // Runs a test's commands on a machine that has this description in the file `in`.
 fn with_description(source: Str, scene: fn()) {
@@ -23,6 +23,35 @@ test "writes the reference and its repeats" with scenarios {
     expect read_file("out/reference.fa") == ">chr1\n{"GATTACA".repeat(8)}GATT\nACAGATTACA\n"
     expect read_file("out/answers/repeats.bed") == "chr1\t0\t70\trepeat1\n"
   })
+}
+
+test "writes each sample and its changes" with scenarios {
+  with_description(small, () => {
+    expect run_command("in out") == CommandResult {}
+    expect read_file("out/answers/s.fa")
+      == ">s\nGATTACAGATACA{"GATTACA".repeat(6)}GATTA\nCAATCTACA\n"
+    vcf = read_file("out/answers/s.vcf") else panic("no VCF")
+    expect vcf.starts_with("##fileformat=VCFv4.2\n")
+    expect vcf.lines().filter(line => not line.starts_with("##")) == [
+      "#CHROM\tPOS\tID\tREF\tALT\tQUAL\tFILTER\tINFO\tFORMAT\ts",
+      "chr1\t9\t.\tAT\tA\t.\tPASS\tKIND=deletion;DESCRIBED=11\tGT\t1",
+      "chr1\t64\t.\tGAT\tATC\t.\tPASS\tKIND=inversion;DESCRIBED=64\tGT\t1",
+    ]
+  })
+}
+
+test "a mistake in a later sample leaves nothing behind" with scenarios {
+  (sample, message) = each(
+    (`{"name": "S"}`, `"samples": must have different names, even if case is ignored`),
+    (
+      `{"name": "t", "changes": [{"type": "substitution", "at": 5}, {"type": "substitution", "at": 5}]}`,
+      "sample t: the substitution at 5 overlaps the substitution at 5",
+    ),
+  )
+  with_description(
+    "",
+    () => expect_refusal(small.replace("    ]}\n", "    ]}, {sample}\n"), message),
+  )
 }
 
 test "a mistake in the reference is refused, and named" with scenarios {

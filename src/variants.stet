@@ -7,6 +7,11 @@ pub type Kind = substitution | insertion | deletion | inversion
 // A change at the place where the description puts it.
 pub data Change { kind: Kind, splice: Splice }
 
+// Returns the change's `at` or `after` in the description.
+pub fn Change.position(self) -> Int {
+  if @kind is :insertion { @splice.start } else { @splice.start + 1 }
+}
+
 // A change and its answer. `reported` is where it's said to be, and `record` is the same as a line
 // of VCF gives it, where neither the old bases nor the new ones may be empty.
 pub data Variant { change: Change, reported: Splice, record: Splice }

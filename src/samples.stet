@@ -1,0 +1,110 @@
+// Builds a sample from its description, or explains why that can't be done.
+import ./description { Insertion, Refusal, Sample, Substitution }
+import ./dna { Base }
+import ./genome { Genome }
+import ./seeds
+import ./splices { Splice }
+import ./variants { Change, Overlap, Planted, Variant }
+
+pub fn build(seed: Int, reference: Genome, sample: Sample) -> Planted {
+  var changes = List<Change>()
+  for wanted in sample.changes {
+    changes.push(resolve(seed, reference, wanted) catch problem {
+      fail Refusal { message: "sample {sample.name}: {label(wanted)} {problem.text}" }
+    })
+  }
+
+  variants.plant(reference.bases, changes) catch overlap {
+    fail Refusal { message: "sample {sample.name}: {explain(overlap)}" }
+  }
+}
+
+table Problem     | text: Str {
+  past_the_end    | "goes past the end of the reference"
+  changes_nothing | "changes nothing, since the reference already reads that way"
+  leaves_nothing  | "leaves no bases"
+}
+
+// Works out a change's bases. Random ones depend on the position and not on the sample, so that
+// samples can share a change.
+fn resolve(seed: Int, reference: Genome, wanted: description.Change) -> Change {
+  claim if succeeds { result.fits(reference.bases.size) }
+
+  (start, end) = stretch_of(wanted)
+  if end > reference.bases.size { fail Problem.past_the_end }
+  before = reference.bases[start..end]
+  after: List<Base> = match wanted {
+    :substitution(substitution) => [substituted_base(seed, substitution, before[0])]
+    :insertion(insertion) => inserted_bases(seed, insertion, reference.gc_content)
+    :deletion(_) => []
+    :inversion(_) => dna.reverse_complement(before)
+  }
+
+  // An answer that makes no difference is one that no pipeline could find.
+  if after == before { fail Problem.changes_nothing }
+  change = Change { kind: kind_of(wanted), splice: Splice { start, end, bases: after } }
+  if not change.fits(reference.bases.size) { fail Problem.leaves_nothing }
+  change
+}
+
+fn kind_of(wanted: description.Change) -> variants.Kind {
+  match wanted {
+    :substitution(_) => :substitution
+    :insertion(_) => :insertion
+    :deletion(_) => :deletion
+    :inversion(_) => :inversion
+  }
+}
+
+// Returns the start and the end of the bases that a change replaces, counting from 0.
+fn stretch_of(wanted: description.Change) -> (Size, Size) {
+  match wanted {
+    :substitution(substitution) => (substitution.at - 1, substitution.at)
+    :insertion(insertion) => (insertion.after, insertion.after)
+    :deletion(section) | :inversion(section) => (section.at - 1, section.at - 1 + section.length)
+  }
+}
+
+fn substituted_base(seed: Int, substitution: Substitution, before: Base) -> Base {
+  if substitution.base is some(letter) { return description.to_bases(letter)[0] }
+  var rng = seeds.generator(seed, "substitution {substitution.at}")
+  before.random_other(edit rng)
+}
+
+fn inserted_bases(seed: Int, insertion: Insertion, gc_content: F64) -> List<Base> {
+  if insertion.bases is some(letters) { return description.to_bases(letters) }
+  var rng = seeds.generator(seed, "insertion {insertion.after}")
+  dna.random_bases(edit rng, insertion.length else panic("it has one or the other"), gc_content)
+}
+
+fn label(wanted: description.Change) -> Text {
+  (start, end) = stretch_of(wanted)
+  "the {kind_of(wanted).name} {place(start, end)}"
+}
+
+// Words a stretch as the description counts, from 1.
+fn place(start: Int, end: Int) -> Text {
+  match end - start {
+    0 => "after {start}"
+    1 => "at {end}"
+    else => "at {start + 1}-{end}"
+  }
+}
+
+fn explain(overlap: Overlap) -> Text {
+  "{label_with_span(overlap.first)} overlaps {label_with_span(overlap.second)}"
+}
+
+// An overlap may not show in the description, so this says how much more the answer takes up.
+fn label_with_span(variant: Variant) -> Text {
+  splice = variant.change.splice
+  name = "the {variant.change.kind.name} {place(splice.start, splice.end)}"
+  span = place(variant.span_start(), variant.span_end())
+  if variant.reported.start < splice.start {
+    "{name} (which slides left in a repeat, and so takes up the bases {span})"
+  } else if variant.record != splice {
+    "{name} (which is listed with the base beside it, {span})"
+  } else {
+    name
+  }
+}

@@ -1,0 +1,10 @@
+{
+  "seed": 1,
+  "reference": {"length": 70, "repeats": [{"at": [1], "unit": "GATTACA", "copies": 10}]},
+  "samples": [
+    {"name": "s", "changes": [
+      {"type": "inversion", "at": 64, "length": 3},
+      {"type": "deletion", "at": 11, "length": 1}
+    ]}
+  ]
+}
