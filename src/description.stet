@@ -18,7 +18,12 @@ pub type Name = Text
 pub type Letter = Text where it.size == 1 and is_dna(it), "must be A, C, G or T"
 pub type Letters = Text where is_dna(it), "must be one or more of the letters A, C, G and T"
 
-pub data Description { seed: Int, reference: Reference, samples: Samples = [] }
+pub data Description {
+  seed: Int,
+  reference: Reference,
+  reads: Sequencing = Sequencing {},
+  samples: Samples = [],
+}
 
 // Names become file names, and some disks don't tell upper case from lower.
 pub type Samples = List<Sample>
@@ -41,6 +46,12 @@ pub data Repeat {
 } where (unit is none) != (unit_length is none), "needs either unit or unit_length"
 
 pub type Positions = List<Position> where not it.is_empty(), "needs at least one position"
+
+// Every base of a sample is in at least `depth` reads.
+pub data Sequencing { length: ReadLength = 100, depth: Count = 10, error_rate: Fraction = 0.01 }
+
+// Reads of one base couldn't overlap.
+pub type ReadLength = Int where 2 <= it <= max_position
 
 pub data Sample { name: Name, changes: List<Change> = [] }
 

@@ -1,9 +1,11 @@
 // The text of the files in a dataset.
 import ./dna { Base }
 import ./genome { Genome }
+import ./reads { Read }
 import ./variants { Variant }
 
 const fasta_line_width = 60
+const best_quality = 40.0
 
 pub fn fasta(name: Str, bases: [Base]) -> Text {
   var text = ">{name}\n"
@@ -41,4 +43,29 @@ pub fn vcf(reference: Genome, sample_name: Str, listed: [Variant]) -> Text {
   }
 
   text
+}
+
+pub fn read_name(sample_name: Str, index: Int) -> Text { "{sample_name}.{index + 1}" }
+
+// Every base gets the error rate's Phred score, so the qualities don't give the errors away.
+pub fn qualities(read_length: Size, error_rate: F64) -> Text {
+  score = (-10.0 * error_rate.log10()).clamp(0.0, best_quality).round()
+  letter = u8(33 + (score.to_int() else panic("the rate is from 0 to 1")))
+  "{Char(letter)}".repeat(read_length)
+}
+
+pub fn fastq_record(name: Str, read: Read, base_qualities: Str) -> Text {
+  "@{name}\n{dna.text(read.bases)}\n+\n{base_qualities}\n"
+}
+
+pub const origins_header = "read\tstart\tend\tstrand\terrors\n"
+
+// Positions count from 1, and `end` is the last base. An error's position is along the read.
+pub fn origin_line(name: Str, read: Read) -> Text {
+  errors = read.errors.map(error => {
+    "{error.offset + 1}:{Char(error.original.letter)}>{Char(error.reported.letter)}"
+  })
+
+  listed = if errors.is_empty() { "." } else { errors.join(",") }
+  "{name}\t{read.start + 1}\t{read.end()}\t{read.strand.sign}\t{listed}\n"
 }

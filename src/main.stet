@@ -4,9 +4,10 @@ import error
 import file_trees { TreeWriter }
 import io
 import system
-import ./description { Description, Refusal }
+import ./description { Description, Refusal, Sample }
 import ./formats
-import ./genome
+import ./genome { Genome }
+import ./reads { Read }
 import ./samples
 
 // Invents a small genome and samples of it, and writes their reads with the exact answers.
@@ -34,12 +35,38 @@ fn save_dataset(out: Path, wanted: Description) {
   file_trees.save_tree_with(out, options, tree => {
     add_file(edit tree, "reference.fa", formats.fasta(reference.name, reference.bases))
     add_file(edit tree, "answers/repeats.bed", formats.repeats_bed(reference))
-    for sample in wanted.samples {
-      name = sample.name
-      planted = samples.build(wanted.seed, reference, sample)
-      add_file(edit tree, "answers/{name}.fa", formats.fasta(name, planted.bases))
-      add_file(edit tree, "answers/{name}.vcf", formats.vcf(reference, name, planted.variants))
-    }
+    for sample in wanted.samples { add_sample(edit tree, wanted, reference, sample) }
+  })
+}
+
+fn add_sample(edit tree: TreeWriter, wanted: Description, reference: Genome, sample: Sample) {
+  name = sample.name
+  planted = samples.build(wanted.seed, reference, sample)
+  sequenced = samples.sequence(wanted.seed, name, planted.bases, wanted.reads)
+  add_file(edit tree, "answers/{name}.fa", formats.fasta(name, planted.bases))
+  add_file(edit tree, "answers/{name}.vcf", formats.vcf(reference, name, planted.variants))
+
+  qualities = formats.qualities(wanted.reads.length, wanted.reads.error_rate)
+  add_reads(edit tree, "reads/{name}.fastq", "", sequenced, (index, read) => {
+    formats.fastq_record(formats.read_name(name, index), read, qualities)
+  })
+
+  add_reads(edit tree, "answers/{name}.tsv", formats.origins_header, sequenced, (index, read) => {
+    formats.origin_line(formats.read_name(name, index), read)
+  })
+}
+
+// These are the large files, so they're written a read at a time.
+fn add_reads(
+  edit tree: TreeWriter,
+  name: Str,
+  header: Str,
+  sequenced: [Read],
+  record: fn(Int, Read) -> Text,
+) {
+  tree.add_file(name, add => {
+    add(header)
+    for index, read in sequenced { add(record(index, read)) }
   })
 }
 

@@ -40,6 +40,16 @@ test "writes each sample and its changes" with scenarios {
   })
 }
 
+test "a sample that's shorter than a read is refused" with scenarios {
+  with_description(
+    "",
+    () => expect_refusal(
+      small.replace("69", "70"),
+      "sample s: it has 69 bases, too few for a read of 70",
+    ),
+  )
+}
+
 test "a mistake in a later sample leaves nothing behind" with scenarios {
   (sample, message) = each(
     (`{"name": "S"}`, `"samples": must have different names, even if case is ignored`),

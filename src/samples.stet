@@ -1,7 +1,8 @@
 // Builds a sample from its description, or explains why that can't be done.
-import ./description { Insertion, Refusal, Sample, Substitution }
+import ./description { Insertion, Refusal, Sample, Sequencing, Substitution }
 import ./dna { Base }
 import ./genome { Genome }
+import ./reads { Read }
 import ./seeds
 import ./splices { Splice }
 import ./variants { Change, Overlap, Planted, Variant }
@@ -17,6 +18,17 @@ pub fn build(seed: Int, reference: Genome, sample: Sample) -> Planted {
   variants.plant(reference.bases, changes) catch overlap {
     fail Refusal { message: "sample {sample.name}: {explain(overlap)}" }
   }
+}
+
+pub fn sequence(seed: Int, name: Str, bases: [Base], sequencing: Sequencing) -> List<Read> {
+  if bases.size < sequencing.length {
+    size = bases.size.with_noun("base", "bases")
+    fail Refusal {
+      message: "sample {name}: it has {size}, too few for a read of {sequencing.length}",
+    }
+  }
+
+  reads.cut(seed, name, bases, sequencing)
 }
 
 table Problem     | text: Str {
