@@ -8,6 +8,7 @@ import ./description { Description, Refusal, Sample }
 import ./formats
 import ./genome { Genome }
 import ./reads { Read }
+import ./sam
 import ./samples
 
 // Invents a small genome and samples of it, and writes their reads with the exact answers.
@@ -53,6 +54,11 @@ fn add_sample(edit tree: TreeWriter, wanted: Description, reference: Genome, sam
 
   add_reads(edit tree, "answers/{name}.tsv", formats.origins_header, sequenced, (index, read) => {
     formats.origin_line(formats.read_name(name, index), read)
+  })
+
+  sam_file = sam.Writer(reference, name, planted.variants, qualities)
+  add_reads(edit tree, "answers/{name}.sam", sam_file.header(), sequenced, (index, read) => {
+    sam_file.records(formats.read_name(name, index), read)
   })
 }
 

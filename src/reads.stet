@@ -9,6 +9,14 @@ pub table Strand | sign: Str {
   backward       | "-"
 }
 
+// Returns the bases as they're read on this strand. Doing that twice gives them back.
+pub fn Strand.orient(self, bases: [Base]) -> List<Base> {
+  match self {
+    :forward => copy bases
+    :backward => dna.reverse_complement(bases)
+  }
+}
+
 // `start` is the leftmost base in the sample, whichever the strand. The bases and the errors are in
 // the order that the sequencer reports them.
 pub data Read { start: Size, strand: Strand, bases: List<Base>, errors: List<ReadError> }
@@ -122,12 +130,7 @@ fn sequence(
   claim result.start == start and result.bases.size == sequencing.length
   claim matches_origin(sample, result)
 
-  stretch = sample[start..start + sequencing.length]
-  origin = match strand {
-    :forward => copy stretch
-    :backward => dna.reverse_complement(stretch)
-  }
-
+  origin = strand.orient(sample[start..start + sequencing.length])
   var bases = copy origin, errors = List<ReadError>()
   for offset, original in origin {
     invariant bases.size == origin.size

@@ -1,8 +1,4 @@
-import ./helpers { bases }
-
-fn change(kind: Kind, start: Size, end: Size, letters: Str = "") -> Change {
-  Change { kind, splice: Splice { start, end, bases: bases(letters) } }
-}
+import ./helpers { bases, change }
 
 // Returns the sample, and then each record as VCF would give it.
 fn answers(letters: Str, changes: [Change]) -> Text {

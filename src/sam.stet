@@ -1,0 +1,76 @@
+// Writes the true alignments as SAM, so that they can be compared with an aligner's.
+import ./alignments { Alignment, Block }
+import ./dna
+import ./genome { Genome }
+import ./reads { Read }
+import ./variants { Variant }
+
+const unmapped_flag = 4
+const reverse_flag = 16
+const supplementary_flag = 2048
+
+// The places are certain, and this is the best quality that the usual aligners give.
+const mapping_quality = 60
+
+// The qualities are all the same, so they needn't be turned along with a read.
+pub type Writer { reference: read Genome, sample_name: Str, blocks: List<Block>, qualities: Str }
+
+pub fn Writer.new(
+  reference: Genome,
+  sample_name: Str,
+  listed: [Variant],
+  qualities: Str,
+) -> Writer {
+  Writer {
+    reference,
+    sample_name,
+    blocks: alignments.blocks_of(reference.bases.size, listed),
+    qualities,
+  }
+}
+
+pub fn Writer.header(self) -> Text {
+  """
+    @HD\tVN:1.6\tSO:unsorted
+    @SQ\tSN:{@reference.name}\tLN:{@reference.bases.size}
+    @RG\tID:{@sample_name}\tSM:{@sample_name}\n
+    """
+}
+
+// Returns a line for each of the read's alignments, or one that says it has none.
+pub fn Writer.records(self, name: Str, read: Read) -> Text {
+  found = alignments.align(@blocks, read)
+  if found.is_empty() {
+    return "{name}\t{unmapped_flag}\t*\t0\t0\t*\t{@unpaired_read(read.bases)}\n"
+  }
+
+  var text = ""
+  for index, alignment in found {
+    flags = (if alignment.strand is :backward { reverse_flag } else { 0 })
+      + (if index > 0 { supplementary_flag } else { 0 })
+    place = "{@reference.name}\t{alignment.position()}\t{mapping_quality}\t{alignment.cigar()}"
+    text.add("{name}\t{flags}\t{place}\t{@unpaired_read(alignment.bases)}")
+    text.add("\tNM:i:{alignment.edit_distance(@reference.bases)}")
+    if found.size > 1 { text.add("\tSA:Z:{@other_parts(found, index)}") }
+    text.add("\n")
+  }
+
+  text
+}
+
+// The columns from RNEXT to QUAL, and the read group.
+fn Writer.unpaired_read(self, bases: [dna.Base]) -> Text {
+  "*\t0\t0\t{dna.text(bases)}\t{@qualities}\tRG:Z:{@sample_name}"
+}
+
+// Each part of a split read lists the others.
+fn Writer.other_parts(self, parts: [Alignment], own_index: Int) -> Text {
+  var text = ""
+  for index, part in parts {
+    if index == own_index { continue }
+    text.add("{@reference.name},{part.position()},{part.strand.sign},{part.cigar()},")
+    text.add("{mapping_quality},{part.edit_distance(@reference.bases)};")
+  }
+
+  text
+}
