@@ -1,4 +1,6 @@
 // These tests run the real main on a simulated machine.
+import codec
+import sha256
 import server/scenarios {
   CommandResult, check_all_or_nothing, check_concurrent, read_file, run_command, write_file,
 }
@@ -113,5 +115,38 @@ test "two runs into one folder don't mix their files" with scenarios {
   with_description(small, () => {
     write_file("other", `{"seed": 2, "reference": {"length": 9}}`)
     check_concurrent("in out", "other out", busy: ["in progress"])
+  })
+}
+
+const demo: Str = embed "../examples/demo.json"
+
+fn files_of(folder: Str, sample: Str) -> List<Text> {
+  names = ["reference.fa", "reads/{sample}.fastq"]
+    + ["fa", "vcf", "tsv", "sam"].map(ending => "answers/{sample}.{ending}")
+  names.map(name => read_file("{folder}/{name}") else panic("{name} is missing"))
+}
+
+// People keep descriptions in place of datasets, so a change to these lines breaks their tests.
+test "the demo gives the same dataset as it always has" with scenarios {
+  with_description(demo, () => {
+    expect run_command("in out") == CommandResult {}
+    vcf = read_file("out/answers/patient.vcf") else panic("no VCF")
+    expect vcf.lines()[7..10].join("\n") == """
+      chr1\t120\t.\tT\tG\t.\tPASS\tKIND=substitution;DESCRIBED=120\tGT\t1
+      chr1\t300\t.\tGCACA\tG\t.\tPASS\tKIND=deletion;DESCRIBED=319\tGT\t1
+      chr1\t540\t.\tC\tCGATTACA\t.\tPASS\tKIND=insertion;DESCRIBED=540\tGT\t1
+      """
+    expect codec.hex(sha256.sha256(files_of("out", "patient").join("")))
+      == "6bd755ad326aee7665f13013b81d5287720289a92748a98e3dfead34a833090b"
+  })
+}
+
+test "editing one sample leaves the reference and the other samples as they were" with scenarios {
+  with_description(demo, () => {
+    write_file("edited", demo.replace(`{"name": "control"}`, `{"name": "a"}, {"name": "b"}`))
+    expect run_command("in out") == CommandResult {}
+    expect run_command("edited again") == CommandResult {}
+    expect files_of("again", "patient") == files_of("out", "patient")
+    expect read_file("again/reads/a.fastq")?.replace("@a", "@b") != read_file("again/reads/b.fastq")
   })
 }

@@ -1,0 +1,24 @@
+#!/bin/sh
+# Makes a genome the size of a bacterium's, with a long insertion that slides over a long repeat.
+set -eu
+
+cat > large.json <<END
+{
+  "seed": 1,
+  "reference": {"length": 5000000, "repeats": [
+    {"at": [4000000], "unit": "G"},
+    {"at": [4000001], "unit": "A", "copies": 900000}
+  ]},
+  "reads": {"length": 150, "depth": 3},
+  "samples": [{"name": "s", "changes": [
+    $(seq -f '{"type": "deletion", "at": %.0f, "length": 3},' 100 100 3000000)
+    {"type": "inversion", "at": 3100000, "length": 500000},
+    {"type": "insertion", "after": 4900000, "bases": "$(head -c 100000 /dev/zero | tr '\0' A)"}
+  ]}]
+}
+END
+
+"$PROGRAM" large.json out
+test "$(grep -vc '^#' out/answers/s.vcf)" = 30002
+test "$(tail -n 1 out/answers/s.vcf | cut -f 2,4)" = "$(printf '4000000\tG')"
+test "$(tail -n +2 out/answers/s.fa | tr -d '\n' | wc -c)" -eq 5010000
