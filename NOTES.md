@@ -22,3 +22,26 @@
 5. The same description always gives the same files.
 6. No part of a sample goes unread, so no change is hidden by a gap between reads.
 7. I get a whole dataset or none, and none of my files is overwritten.
+
+## Other rules
+- A change that changes nothing is refused: a substitution by the same base, or an inversion of a
+  section that's its own reverse complement.
+- A sample that's shorter than a read is refused, and so are reads of one base, which can't overlap.
+- Repeats that overlap are refused, as are repeats and changes that run past the reference's end.
+- An unknown field in the description is refused, so that a misspelling doesn't go unnoticed.
+- A name is 1 to 200 letters, digits, dots, dashes or underscores, and begins with a letter or digit.
+  Samples' names must differ by more than case.
+- Lengths, counts and positions go up to 2,147,483,647, which is the most that SAM holds.
+- A substitution is one base. Neighboring ones are allowed, and are listed separately.
+- An inversion is listed over its whole described section, even if its outer bases come out the same.
+- At the very start of the reference, VCF lists an insertion or deletion with the base after it.
+- A change's random bases depend on the seed and its position, so samples can share a change.
+- Editing, adding or moving a sample leaves the reference and the other samples as they were. A new
+  error rate leaves the reads where they were.
+- Each end of a sample has `depth` reads that reach it exactly, which may look like duplicates.
+- Every base has the same quality, which is the error rate's Phred score, up to 40.
+- The SAM file says where a read came from, even if it fits as well elsewhere in a repeat. It's in
+  the same order as the reads.
+- In it, a read that crosses an inversion's end is split, and its longest part is the primary one.
+  Inserted bases at a read's end are soft-clipped, and a read that's all inserted is unmapped.
+- A run that's killed may leave `.partial-tree-of-OUT` beside OUT, which the next run removes.
