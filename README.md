@@ -74,8 +74,8 @@ A sample's reads are kept in memory. Five million bases at a depth of 30 take ab
 Proved, for the sequences, changes and reads as they are in memory:
 - Applying the listed changes to the reference gives the sample. So does applying them where they
   were described, and each is listed once.
-- No insertion or deletion of the same size further left would give the same sequence as the one
-  that's listed.
+- Each listed insertion or deletion is leftmost: none of the same size further left would make the
+  same difference to the reference.
 - No two changes in an accepted sample overlap, and the check for that refuses only those that do.
 - Every read matches its origin apart from its listed errors, and every listed error is real.
 - Every two neighboring bases of a sample are together in at least `depth` reads.

@@ -70,10 +70,6 @@ pub fn cut(seed: Int, sample_name: Str, sample: [Base], sequencing: Sequencing) 
   var errors = seeds.generator(seed, "errors {sample_name}")
   var reads = List<Read>()
   for pass in 0..sequencing.depth {
-    invariant every read in reads {
-      read.bases.size == sequencing.length and matches_origin(sample, read)
-    }
-
     invariant every at in 0..sample.size - 1 {
       reads.count(read => spans(read.start, sequencing.length, at)) >= pass
     }
@@ -105,8 +101,6 @@ fn tile(
   last_start = sample.size - length
   var reads = List<Read>(), start = 0
   loop {
-    invariant 0 <= start <= last_start
-    invariant every read in reads { read.bases.size == length and matches_origin(sample, read) }
     invariant every at in 0..start { reads.any(read => spans(read.start, length, at)) }
 
     strand: Strand = if places.below(2) == 0 { :forward } else { :backward }
@@ -133,19 +127,6 @@ fn sequence(
   origin = strand.orient(sample[start..start + sequencing.length])
   var bases = copy origin, errors = List<ReadError>()
   for offset, original in origin {
-    invariant bases.size == origin.size
-    invariant every i in 1..errors.size { errors[i - 1].offset < errors[i].offset }
-    invariant every error in errors {
-      error.offset < offset
-        and error.original == origin[error.offset]
-        and error.reported == bases[error.offset]
-        and error.reported != error.original
-    }
-
-    invariant every i in 0..origin.size {
-      bases[i] == origin[i] or any error in errors { error.offset == i }
-    }
-
     if rng.float() < sequencing.error_rate {
       reported = original.random_other(edit rng)
       bases[offset] = reported

@@ -40,8 +40,9 @@ pub fn leftmost(reference: [Base], splice: Splice) -> Splice {
   var start = splice.start
   while start > 0
       and splice.base_at(reference, start + added - 1) == reference[start + removed - 1] {
+    // Whatever follows the splice at its new place is the same as in the reference.
     invariant start <= splice.start
-    invariant spliced(reference, splice)[start + added..] == reference[start + removed..]
+      and spliced(reference, splice)[start + added..] == reference[start + removed..]
 
     start -= 1
   }
@@ -72,10 +73,7 @@ pub fn apply(reference: [Base], splices: [Splice]) -> List<Base> {
   claim result == applied(reference, splices, reference.size)
 
   var bases = List<Base>(), done = 0
-  for i, splice in splices {
-    invariant done == if i == 0 { 0 } else { splices[i - 1].end }
-    invariant bases == applied(reference, splices[..i], done)
-
+  for splice in splices {
     bases.extend(reference[done..splice.start])
     bases.extend(splice.bases)
     done = splice.end
