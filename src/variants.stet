@@ -6,6 +6,17 @@ pub type Kind = substitution | insertion | deletion | inversion
 
 // A change at the place where the description puts it.
 pub data Change { kind: Kind, splice: Splice }
+  where has_shape(kind, splice.end - splice.start, splice.bases.size)
+
+// Whether a change of this kind can remove and add that many bases.
+fn has_shape(kind: Kind, removed: Int, added: Int) -> Bool {
+  match kind {
+    :substitution => removed == 1 and added == 1
+    :insertion => removed == 0 and added > 0
+    :deletion => removed > 0 and added == 0
+    :inversion => removed > 0 and added == removed
+  }
+}
 
 // Returns the change's `at` or `after` in the description.
 pub fn Change.position(self) -> Int {
@@ -61,12 +72,27 @@ spec fn is_well_placed(reference: [Base], variant: Variant) -> Bool {
     }
 }
 
-// Whether the record is the reported splice, with at most one more base of the reference.
-spec fn is_anchored(variant: Variant) -> Bool {
-  variant.record.start <= variant.reported.start
-    and variant.reported.end <= variant.record.end
-    and variant.record.end - variant.record.start
-      <= variant.reported.end - variant.reported.start + 1
+// Whether the record is the reported splice as VCF spells it. An insertion or a deletion has the
+// base before it on both sides, or the base after it if there's none before.
+spec fn is_anchored(reference: [Base], variant: Variant) -> Bool {
+  record = variant.record
+  reported = variant.reported
+  if variant.change.kind is :substitution | :inversion { return record == reported }
+  if record.end > reference.size { return false }
+  if reported.start == 0 {
+    record.start == 0
+      and record.end == reported.end + 1
+      and record.bases == reported.bases + [reference[reported.end]]
+  } else {
+    record.start == reported.start - 1
+      and record.end == reported.end
+      and record.bases == [reference[record.start]] + reported.bases
+  }
+}
+
+// Whether a record has a REF that's in the reference, and an ALT. VCF allows neither to be empty.
+pub spec fn is_valid_record(reference: [Base], record: Splice) -> Bool {
+  record.start < record.end <= reference.size and record.bases.size > 0
 }
 
 fn Variant.of(reference: [Base], change: Change) -> Variant {
@@ -74,7 +100,8 @@ fn Variant.of(reference: [Base], change: Change) -> Variant {
   claim result.change == change
   claim is_faithful(reference, result)
   claim is_well_placed(reference, result)
-  claim is_anchored(result)
+  claim is_anchored(reference, result)
+  claim is_valid_record(reference, result.record)
 
   reported = match change.kind {
     :insertion | :deletion => splices.leftmost(reference, change.splice)
@@ -132,8 +159,12 @@ pub fn plant(reference: [Base], changes: [Change]) -> Planted {
   claim if succeeds {
     is_permutation(result.variants.map(variant => variant.change), changes)
       and every variant in result.variants {
-        is_well_placed(reference, variant) and is_anchored(variant)
+        is_well_placed(reference, variant) and is_anchored(reference, variant)
       }
+  }
+
+  claim if succeeds {
+    every variant in result.variants { is_valid_record(reference, variant.record) }
   }
 
   // The listed changes give the sample, and so do the changes as they were described.

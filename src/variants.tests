@@ -54,3 +54,8 @@ test "overlapping changes are refused" {
   expect answers("GCAAAAAT", [a, b]) fails Overlap { .. }
   expect answers("GCAAAAAT", [b, a]) fails Overlap { .. }
 }
+
+test "at the very end, a record has the base before the change" {
+  expect answers("ACGT", [change(:deletion, 1, 4)]) == "A 1:ACGT>A"
+  expect answers("ACGT", [change(:insertion, 4, 4, "GG")]) == "ACGTGG 4:T>TGG"
+}
