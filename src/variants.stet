@@ -42,6 +42,29 @@ spec fn do_overlap(a: Variant, b: Variant) -> Bool {
   a.span_start() < b.span_end() and b.span_start() < a.span_end()
 }
 
+// Whether a change takes up the reference's base `at`. That's each base that it removes, and for an
+// insertion or a deletion, the base that VCF lists beside it and all those between the two. This
+// doesn't use the spans above, so it would show a slip in them.
+spec fn takes_up(reference: [Base], change: Change, at: Int) -> Bool {
+  splice = change.splice
+  if change.kind is :substitution | :inversion { return splice.start <= at < splice.end }
+
+  at >= 0 and any moved: Splice {
+    splices.are_equivalent(reference, moved, splice)
+      and (moved.start - 1 <= at < splice.end or (moved.start == 0 and at == moved.end))
+  }
+}
+
+spec fn share_a_base(reference: [Base], a: Change, b: Change) -> Bool {
+  any at in 0..reference.size { takes_up(reference, a, at) and takes_up(reference, b, at) }
+}
+
+pub spec fn has_overlap(reference: [Base], changes: [Change]) -> Bool {
+  any j in 0..changes.size {
+    any i in 0..j { share_a_base(reference, changes[i], changes[j]) }
+  }
+}
+
 // Whether a change is inside the reference, and leaves a base for its record to name.
 pub fn Change.fits(self, reference_size: Int) -> Bool {
   @splice.end <= reference_size
@@ -135,7 +158,7 @@ fn arrange(edit variants: List<Variant>) {
   claim is_permutation(variants, old variants)
   claim if succeeds { are_apart(variants) }
   claim fails == any j in 0..variants.size {
-    any i in 0..j { do_overlap(variants[i], variants[j]) }
+    any i in 0..j { do_overlap((old variants)[i], (old variants)[j]) }
   }
 
   variants.sort_by(variant => variant.span_start())
@@ -154,6 +177,9 @@ pub spec fn as_described(variants: [Variant]) -> [Splice] {
 
 pub fn plant(reference: [Base], changes: [Change]) -> Planted {
   require changes.all(change => change.fits(reference.size))
+
+  // Overlapping changes are refused, and no others are.
+  claim fails == has_overlap(reference, changes)
 
   // Each change is listed once, and at the right place.
   claim if succeeds {
@@ -184,6 +210,14 @@ pub fn plant(reference: [Base], changes: [Change]) -> Planted {
   }
 
   var variants = changes.map(change => Variant.of(reference, change))
+  prove every j in 0..changes.size {
+    every i in 0..j {
+      do_overlap(variants[i], variants[j]) == share_a_base(reference, changes[i], changes[j])
+    }
+  } by {
+    spans_show_overlaps(reference, variants[i], variants[j])
+  }
+
   arrange(edit variants)
   proof records_give_the_same(reference, variants, reference.size)
   Planted { bases: splices.apply(reference, variants.map(variant => variant.record)), variants }
@@ -208,4 +242,31 @@ proof fn records_give_the_same(reference: [Base], variants: [Variant], end: Int)
       last.change.splice.start,
     )
   }
+}
+
+spec fn is_right(reference: [Base], variant: Variant) -> Bool {
+  is_faithful(reference, variant)
+    and is_well_placed(reference, variant)
+    and is_anchored(reference, variant)
+}
+
+proof fn span_is_taken_up(reference: [Base], variant: Variant, at: Int) {
+  require is_right(reference, variant)
+  claim takes_up(reference, variant.change, at) == (variant.span_start() <= at < variant.span_end())
+}
+
+proof fn spans_show_overlaps(reference: [Base], a: Variant, b: Variant) {
+  require is_right(reference, a), is_right(reference, b)
+  claim do_overlap(a, b) == share_a_base(reference, a.change, b.change)
+
+  prove every at in 0..reference.size {
+    (takes_up(reference, a.change, at) and takes_up(reference, b.change, at))
+      == (max(a.span_start(), b.span_start()) <= at < min(a.span_end(), b.span_end()))
+  } by {
+    span_is_taken_up(reference, a, at)
+    span_is_taken_up(reference, b, at)
+  }
+
+  span_is_taken_up(reference, a, max(a.span_start(), b.span_start()))
+  span_is_taken_up(reference, b, max(a.span_start(), b.span_start()))
 }
