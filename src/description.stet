@@ -81,6 +81,8 @@ pub fn parse(source: [u8]) -> Description {
 }
 
 pub fn to_bases(letters: Letters) -> List<Base> {
+  claim dna.spells(letters, result)
+
   dna.parse(letters) else panic("the type allows only DNA")
 }
 

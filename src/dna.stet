@@ -10,6 +10,8 @@ pub table Base | letter: u8 {
 
 // Returns the base that pairs with this one on the other strand.
 pub fn Base.complement(self) -> Base {
+  claim (self, result) is (:a, :t) | (:t, :a) | (:c, :g) | (:g, :c)
+
   match self {
     :a => :t
     :c => :g
@@ -26,8 +28,17 @@ pub fn reverse_complement(bases: [Base]) -> List<Base> {
   bases.reversed().map(base => base.complement())
 }
 
+// Whether each letter, in either case, is that of the base in its place.
+pub spec fn spells(letters: [u8], bases: [Base]) -> Bool {
+  letters.size == bases.size and every i in 0..bases.size {
+    (letters[i], bases[i]) is ('A' | 'a', :a) | ('C' | 'c', :c) | ('G' | 'g', :g) | ('T' | 't', :t)
+  }
+}
+
 // Reads letters of either case. Returns none if there's any but A, C, G and T.
 pub fn parse(letters: Str) -> List<Base>? {
+  claim if result is some(parsed) { spells(letters, parsed) }
+
   var bases = List<Base>()
   for letter in letters.upper_ascii().bytes {
     bases.push(try Base.all.first_where(base => base.letter == letter))
@@ -37,11 +48,15 @@ pub fn parse(letters: Str) -> List<Base>? {
 }
 
 pub fn text(bases: [Base]) -> Text {
+  claim spells(result, bases)
+
   bases.map(base => base.letter).into_text() else panic("the letters are ASCII")
 }
 
 // Each base is G or C with the probability `gc_content`.
 pub fn random_bases(edit rng: random.Rng, count: Size, gc_content: F64) -> List<Base> {
+  claim result.size == count
+
   List.filled_by(count, _ => {
     pair: [Base; 2] = if rng.float() < gc_content { [:g, :c] } else { [:a, :t] }
     pair[rng.below(2)]

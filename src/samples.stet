@@ -4,10 +4,87 @@ import ./dna { Base }
 import ./genome { Genome }
 import ./reads { Read }
 import ./seeds
-import ./splices { Splice }
-import ./variants { Change, Overlap, Planted, Variant }
+import ./splices { Splice, applied }
+import ./variants { Change, Overlap, Planted, Variant, as_described }
+
+// Whether a change is the one that the description asks for, where positions count from 1.
+spec fn is_as_wanted(reference: [Base], wanted: description.Change, change: Change) -> Bool {
+  Splice { start, end, bases } = change.splice
+  if end > reference.size { return false }
+  match wanted {
+    :substitution(substitution) => change.kind is :substitution
+      and start + 1 == substitution.at
+      and end == substitution.at
+      and bases.size == 1
+      and bases[0] != reference[start]
+      and if substitution.base is some(letter) { dna.spells(letter, bases) }
+    :insertion(insertion) => change.kind is :insertion
+      and start == insertion.after
+      and end == insertion.after
+      and (if insertion.bases is some(letters) { dna.spells(letters, bases) })
+      and if insertion.length is some(length) { bases.size == length }
+    :deletion(section) => change.kind is :deletion
+      and start + 1 == section.at
+      and end - start == section.length
+      and bases.is_empty()
+    :inversion(section) => change.kind is :inversion
+      and start + 1 == section.at
+      and end - start == section.length
+      and bases.size == section.length
+      and every i in 0..bases.size { bases[i] == reference[end - 1 - i].complement() }
+  }
+}
+
+// Whether a change is inside the reference, makes a difference to it, and leaves some of it.
+spec fn is_possible(reference: [Base], wanted: description.Change) -> Bool {
+  match wanted {
+    :substitution(substitution) => substitution.at <= reference.size
+      and not (substitution.base is some(letter)
+        and dna.spells(letter, [reference[substitution.at - 1]]))
+    :insertion(insertion) => insertion.after <= reference.size and reference.size > 0
+    :deletion(section) =>
+      section.at + section.length - 1 <= reference.size and section.length < reference.size
+    :inversion(section) => {
+      last = section.at + section.length - 1
+      last <= reference.size and any i in 0..section.length {
+        reference[section.at - 1 + i] != reference[last - 1 - i].complement()
+      }
+    }
+  }
+}
 
 pub fn build(seed: Int, reference: Genome, sample: Sample) -> Planted {
+  // The sample has each change that was asked for, and no other.
+  claim if succeeds {
+    result.bases == applied(reference.bases, as_described(result.variants), reference.bases.size)
+      and result.variants.size == sample.changes.size
+      and (every wanted in sample.changes {
+        any variant in result.variants { is_as_wanted(reference.bases, wanted, variant.change) }
+      })
+      and every variant in result.variants {
+        any wanted in sample.changes { is_as_wanted(reference.bases, wanted, variant.change) }
+      }
+  }
+
+  claim if succeeds { variants.has_true_answers(reference.bases, result) }
+
+  // If each change is possible by itself, then only an overlap is refused.
+  claim if resolve_all(seed, reference, sample) returns changes {
+    fails == variants.has_overlap(reference.bases, changes)
+  }
+
+  variants.plant(reference.bases, resolve_all(seed, reference, sample)) catch Overlap(overlap) {
+    fail Refusal { message: "sample {sample.name}: {explain(overlap)}" }
+  }
+}
+
+fn resolve_all(seed: Int, reference: Genome, sample: Sample) -> List<Change> {
+  claim succeeds == every wanted in sample.changes { is_possible(reference.bases, wanted) }
+  claim if succeeds {
+    result.size == sample.changes.size
+      and every i, change in result { is_as_wanted(reference.bases, sample.changes[i], change) }
+  }
+
   var changes = List<Change>()
   for wanted in sample.changes {
     changes.push(resolve(seed, reference, wanted) catch problem {
@@ -15,9 +92,7 @@ pub fn build(seed: Int, reference: Genome, sample: Sample) -> Planted {
     })
   }
 
-  variants.plant(reference.bases, changes) catch overlap {
-    fail Refusal { message: "sample {sample.name}: {explain(overlap)}" }
-  }
+  changes
 }
 
 pub fn sequence(seed: Int, name: Str, bases: [Base], sequencing: Sequencing) -> List<Read> {
@@ -40,6 +115,8 @@ table Problem     | text: Str {
 // Works out a change's bases. Random ones depend on the position and not on the sample, so that
 // samples can share a change.
 fn resolve(seed: Int, reference: Genome, wanted: description.Change) -> Change {
+  claim succeeds == is_possible(reference.bases, wanted)
+  claim if succeeds { is_as_wanted(reference.bases, wanted, result) }
   claim if succeeds { result.fits(reference.bases.size) }
 
   (start, end) = stretch_of(wanted)

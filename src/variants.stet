@@ -175,39 +175,41 @@ pub spec fn as_described(variants: [Variant]) -> [Splice] {
   variants.map(variant => variant.change.splice)
 }
 
+// Whether the variants are the right answers for the sample.
+pub spec fn has_true_answers(reference: [Base], planted: Planted) -> Bool {
+  variants = planted.variants
+
+  // Each is listed at the right place, and as VCF spells it.
+  is_listed_well = every variant in variants {
+    is_well_placed(reference, variant)
+      and is_anchored(reference, variant)
+      and is_valid_record(reference, variant.record)
+  }
+
+  // The listed changes give the sample, and so do the changes as they were described.
+  gives_the_sample = planted.bases == applied(reference, records(variants), reference.size)
+    and planted.bases == applied(reference, as_described(variants), reference.size)
+
+  // No two of them overlap, either as they're listed or as they were described.
+  has_no_overlap = are_in_order(records(variants), reference.size)
+    and are_in_order(as_described(variants), reference.size)
+    and are_apart(variants)
+
+  is_listed_well and gives_the_sample and has_no_overlap
+}
+
 pub fn plant(reference: [Base], changes: [Change]) -> Planted {
   require changes.all(change => change.fits(reference.size))
 
   // Overlapping changes are refused, and no others are.
   claim fails == has_overlap(reference, changes)
 
-  // Each change is listed once, and at the right place.
+  // Each change is listed once.
   claim if succeeds {
     is_permutation(result.variants.map(variant => variant.change), changes)
-      and every variant in result.variants {
-        is_well_placed(reference, variant) and is_anchored(reference, variant)
-      }
   }
 
-  claim if succeeds {
-    every variant in result.variants { is_valid_record(reference, variant.record) }
-  }
-
-  // The listed changes give the sample, and so do the changes as they were described.
-  claim if succeeds {
-    result.bases == applied(reference, records(result.variants), reference.size)
-  }
-
-  claim if succeeds {
-    result.bases == applied(reference, as_described(result.variants), reference.size)
-  }
-
-  // No two of them overlap, either as they're listed or as they were described.
-  claim if succeeds {
-    are_in_order(records(result.variants), reference.size)
-      and are_in_order(as_described(result.variants), reference.size)
-      and are_apart(result.variants)
-  }
+  claim if succeeds { has_true_answers(reference, result) }
 
   var variants = changes.map(change => Variant.of(reference, change))
   prove every j in 0..changes.size {
