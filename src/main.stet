@@ -41,6 +41,32 @@ fn save_dataset(out: Path, wanted: Description) {
 }
 
 fn add_sample(edit tree: TreeWriter, wanted: Description, reference: Genome, sample: Sample) {
+  // The files are made from the sample as it was described, and from true reads of it.
+  claim before formats.fasta(_, bases) {
+    any samples.build(_, _, _) returned built {
+      samples.is_as_described(reference.bases, sample, built) and bases == built.bases
+    }
+  }
+
+  claim before formats.vcf(listed_on, _, listed) {
+    listed_on.bases == reference.bases
+      and last samples.build(_, _, _) returned built
+      and listed == built.variants
+  }
+
+  claim before sam.Writer.new(aligned_to, _, listed, _) {
+    aligned_to.bases == reference.bases
+      and last samples.build(_, _, _) returned built
+      and listed == built.variants
+  }
+
+  claim before add_reads(_, _, _, written, _) {
+    last samples.build(_, _, _) returned built
+      and reads.are_true_reads(built.bases, wanted.reads, written)
+  }
+
+  claim samples.build.calls.size <= 1 and samples.sequence.calls.size <= 1
+
   name = sample.name
   planted = samples.build(wanted.seed, reference, sample)
   sequenced = samples.sequence(wanted.seed, name, planted.bases, wanted.reads)

@@ -54,16 +54,20 @@ spec fn matches_origin(sample: [Base], read: Read) -> Bool {
 // Whether a read that starts there has both the base `at` and the next one.
 spec fn spans(start: Int, length: Int, at: Int) -> Bool { start <= at and at + 1 < start + length }
 
+// Whether each read matches its origin, and every two neighboring bases are together in enough.
+pub spec fn are_true_reads(sample: [Base], sequencing: Sequencing, reads: [Read]) -> Bool {
+  (every read in reads {
+    read.bases.size == sequencing.length and matches_origin(sample, read)
+  })
+    and every at in 0..sample.size - 1 {
+      reads.count(read => spans(read.start, sequencing.length, at)) >= sequencing.depth
+    }
+}
+
 // Returns the reads in a random order, so that it says nothing about where they came from.
 pub fn cut(seed: Int, sample_name: Str, sample: [Base], sequencing: Sequencing) -> List<Read> {
   require sequencing.length <= sample.size
-  claim every read in result {
-    read.bases.size == sequencing.length and matches_origin(sample, read)
-  }
-
-  claim every at in 0..sample.size - 1 {
-    result.count(read => spans(read.start, sequencing.length, at)) >= sequencing.depth
-  }
+  claim are_true_reads(sample, sequencing, result)
 
   // With two generators, a new error rate leaves the reads where they were.
   var places = seeds.generator(seed, "reads {sample_name}")

@@ -4,8 +4,8 @@ import ./dna { Base }
 import ./genome { Genome }
 import ./reads { Read }
 import ./seeds
-import ./splices { Splice, applied }
-import ./variants { Change, Overlap, Planted, Variant, as_described }
+import ./splices { Splice }
+import ./variants { Change, Overlap, Planted, Variant }
 
 // Whether a change is the one that the description asks for, where positions count from 1.
 spec fn is_as_wanted(reference: [Base], wanted: description.Change, change: Change) -> Bool {
@@ -53,20 +53,20 @@ spec fn is_possible(reference: [Base], wanted: description.Change) -> Bool {
   }
 }
 
-pub fn build(seed: Int, reference: Genome, sample: Sample) -> Planted {
-  // The sample has each change that was asked for, and no other.
-  claim if succeeds {
-    result.bases == applied(reference.bases, as_described(result.variants), reference.bases.size)
-      and result.variants.size == sample.changes.size
-      and (every wanted in sample.changes {
-        any variant in result.variants { is_as_wanted(reference.bases, wanted, variant.change) }
-      })
-      and every variant in result.variants {
-        any wanted in sample.changes { is_as_wanted(reference.bases, wanted, variant.change) }
-      }
-  }
+// Whether the sample has each change that was asked for and no other, and the right answers.
+pub spec fn is_as_described(reference: [Base], sample: Sample, planted: Planted) -> Bool {
+  variants.has_true_answers(reference, planted)
+    and planted.variants.size == sample.changes.size
+    and (every wanted in sample.changes {
+      any variant in planted.variants { is_as_wanted(reference, wanted, variant.change) }
+    })
+    and every variant in planted.variants {
+      any wanted in sample.changes { is_as_wanted(reference, wanted, variant.change) }
+    }
+}
 
-  claim if succeeds { variants.has_true_answers(reference.bases, result) }
+pub fn build(seed: Int, reference: Genome, sample: Sample) -> Planted {
+  claim if succeeds { is_as_described(reference.bases, sample, result) }
 
   // If each change is possible by itself, then only an overlap is refused.
   claim if resolve_all(seed, reference, sample) returns changes {
@@ -96,6 +96,9 @@ fn resolve_all(seed: Int, reference: Genome, sample: Sample) -> List<Change> {
 }
 
 pub fn sequence(seed: Int, name: Str, bases: [Base], sequencing: Sequencing) -> List<Read> {
+  claim fails == (bases.size < sequencing.length)
+  claim if succeeds { reads.are_true_reads(bases, sequencing, result) }
+
   if bases.size < sequencing.length {
     size = bases.size.with_noun("base", "bases")
     fail Refusal {
