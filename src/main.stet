@@ -4,6 +4,7 @@ import error
 import file_trees { TreeWriter }
 import io
 import system
+import unix
 import ./description { Description, Refusal, Sample }
 import ./formats
 import ./genome { Genome }
@@ -23,8 +24,18 @@ const refused: u8 = 1
 const unreadable: u8 = 2
 const unwritable: u8 = 3
 
+// The only way to change a file is to save a new folder whole, which may not replace an old one.
+claim never uses files except [io.read, file_trees.save_tree_with, TreeWriter.add_file]
+
+claim before file_trees.save_tree_with(_, options, _) {
+  not options.replace_target and options.durable and not file_trees.save_tree_with called
+}
+
 // The folder appears whole or not at all, and never replaces one that has anything in it.
-fn save_dataset(out: Path, wanted: Description) {
+fn save_dataset(out: Path, wanted: Description) uses files, unix.Process.user {
+  // With no clock, no Random and no file to read, each run of a description gives the same files.
+  claim never uses files except [file_trees.save_tree_with, TreeWriter.add_file]
+
   reference = genome.invent(wanted.seed, wanted.reference)
   options = system.TreeOptions {
     max_total_bytes: Size.largest(),
