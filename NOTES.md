@@ -22,6 +22,8 @@
 5. The same description always gives the same files.
 6. No part of a sample goes unread, so no change is hidden by a gap between reads.
 7. I get a whole dataset or none, and none of my files is overwritten.
+8. A read's true alignment puts each of its bases, once, on the base of the reference that it came
+   from, and leaves out only the inserted ones. Its gaps are where the VCF file has them.
 
 ## Other rules
 - A change that changes nothing is refused: a substitution by the same base, or an inversion of a

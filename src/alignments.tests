@@ -7,7 +7,7 @@ const reference = "GTCACACAGAACCTTGCATG"
 fn placed(changes: [Change], start: Size, end: Size, strand: Strand = :forward) -> List<Text> {
   planted = variants.plant(bases(reference), changes)
   read = Read { start, strand, bases: strand.orient(planted.bases[start..end]), errors: [] }
-  align(blocks_of(reference.size, planted.variants), read).map(found => {
+  Layout(reference.size, planted.variants).align(read).map(found => {
     "{found.strand.sign}{found.position()} {found.cigar()} {found.edit_distance(bases(reference))}"
   })
 }

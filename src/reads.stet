@@ -9,8 +9,17 @@ pub table Strand | sign: Str {
   backward       | "-"
 }
 
+// Whether `turned` is how the bases read on this strand.
+pub spec fn Strand.turns(self, bases: [Base], turned: [Base]) -> Bool {
+  turned.size == bases.size and every i in 0..bases.size {
+    turned[i] == if self is :forward { bases[i] } else { bases[bases.size - 1 - i].complement() }
+  }
+}
+
 // Returns the bases as they're read on this strand. Doing that twice gives them back.
 pub fn Strand.orient(self, bases: [Base]) -> List<Base> {
+  claim @turns(bases, result)
+
   match self {
     :forward => copy bases
     :backward => dna.reverse_complement(bases)

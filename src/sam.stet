@@ -1,8 +1,9 @@
 // Writes the true alignments as SAM, so that they can be compared with an aligner's.
-import ./alignments { Alignment, Block }
+import ./alignments { Alignment, Layout }
 import ./dna
 import ./genome { Genome }
 import ./reads { Read }
+import ./sources
 import ./variants { Variant }
 
 const unmapped_flag = 4
@@ -13,7 +14,7 @@ const supplementary_flag = 2048
 const mapping_quality = 60
 
 // The qualities are all the same, so they needn't be turned along with a read.
-pub type Writer { reference: read Genome, sample_name: Str, blocks: List<Block>, qualities: Str }
+pub type Writer { reference: read Genome, sample_name: Str, layout: Layout, qualities: Str }
 
 pub fn Writer.new(
   reference: Genome,
@@ -21,12 +22,9 @@ pub fn Writer.new(
   listed: [Variant],
   qualities: Str,
 ) -> Writer {
-  Writer {
-    reference,
-    sample_name,
-    blocks: alignments.blocks_of(reference.bases.size, listed),
-    qualities,
-  }
+  proved require sources.are_well_formed(listed, reference.bases.size)
+
+  Writer { reference, sample_name, layout: Layout(reference.bases.size, listed), qualities }
 }
 
 pub fn Writer.header(self) -> Text {
@@ -39,7 +37,7 @@ pub fn Writer.header(self) -> Text {
 
 // Returns a line for each of the read's alignments, or one that says it has none.
 pub fn Writer.records(self, name: Str, read: Read) -> Text {
-  found = alignments.align(@blocks, read)
+  found = @layout.align(read)
   if found.is_empty() {
     return "{name}\t{unmapped_flag}\t*\t0\t0\t*\t{@unpaired_read(read.bases)}\n"
   }

@@ -9,7 +9,7 @@ pub data Change { kind: Kind, splice: Splice }
   where has_shape(kind, splice.end - splice.start, splice.bases.size)
 
 // Whether a change of this kind can remove and add that many bases.
-fn has_shape(kind: Kind, removed: Int, added: Int) -> Bool {
+pub fn has_shape(kind: Kind, removed: Int, added: Int) -> Bool {
   match kind {
     :substitution => removed == 1 and added == 1
     :insertion => removed == 0 and added > 0
@@ -170,6 +170,10 @@ fn arrange(edit variants: List<Variant>) {
 }
 
 pub spec fn records(variants: [Variant]) -> [Splice] { variants.map(variant => variant.record) }
+
+pub spec fn as_reported(variants: [Variant]) -> [Splice] {
+  variants.map(variant => variant.reported)
+}
 
 pub spec fn as_described(variants: [Variant]) -> [Splice] {
   variants.map(variant => variant.change.splice)
