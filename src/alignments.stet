@@ -1,8 +1,10 @@
 // Finds where a read truly lies on the reference, which is the answer to expect from an aligner.
+import ./description { Sample }
 import ./dna { Base }
 import ./reads { Read, Strand }
+import ./samples
 import ./sources { Source, growth, source_of }
-import ./variants { Variant }
+import ./variants { Planted, Variant }
 
 // A stretch of a sample whose bases each stand for one of the reference. Inserted bases are in
 // none.
@@ -272,6 +274,41 @@ pub fn Alignment.edit_distance(self, reference: [Base]) -> Int {
   }
 
   distance
+}
+
+// Whether the alignment's base at `offset` is one of the read's listed errors.
+spec fn Alignment.is_error(self, read: Read, offset: Int) -> Bool {
+  any error in read.errors {
+    error.offset == if @strand is :forward { offset } else { read.bases.size - 1 - offset }
+  }
+}
+
+// An aligner that's scored against these answers is never asked for a mismatch that nothing
+// explains. This is about the bases themselves, so it doesn't take `source_of` on trust.
+pub proof fn mismatches_are_explained(
+  reference: [Base],
+  sample: Sample,
+  planted: Planted,
+  read: Read,
+  alignment: Alignment,
+) {
+  require samples.is_as_described(reference, sample, planted)
+  require reads.matches_origin(planted.bases, read)
+  require is_true_alignment(planted.variants, read, alignment)
+
+  // So every read of the sample meets the condition in `align`'s second claim.
+  claim planted.bases.size == reference.size + growth(planted.variants)
+  claim every run in alignment.runs {
+    every k in 0..run.size {
+      at = run.reference_start + k
+      0 <= at < reference.size
+        and (alignment.bases[run.offset + k] == reference[at]
+          or sources.is_substituted(planted.variants, at)
+          or alignment.is_error(read, run.offset + k))
+    }
+  }
+
+  sources.sources_are_true(reference, planted.variants, reference.size)
 }
 
 proof fn order_is_ignored(a: [Alignment], b: [Alignment], read: Read, at: Int) {

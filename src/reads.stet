@@ -45,7 +45,7 @@ spec fn true_base(sample: [Base], read: Read, offset: Int) -> Base {
 }
 
 // Whether the errors list just the places where the read differs from its origin, each once.
-spec fn matches_origin(sample: [Base], read: Read) -> Bool {
+pub spec fn matches_origin(sample: [Base], read: Read) -> Bool {
   read.start + read.bases.size <= sample.size
     and (every i in 1..read.errors.size { read.errors[i - 1].offset < read.errors[i].offset })
     and (every error in read.errors {

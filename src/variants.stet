@@ -190,8 +190,10 @@ pub spec fn has_true_answers(reference: [Base], planted: Planted) -> Bool {
       and is_valid_record(reference, variant.record)
   }
 
-  // The listed changes give the sample, and so do the changes as they were described.
+  // The listed changes give the sample, with or without their anchors, and so do the changes as
+  // they were described.
   gives_the_sample = planted.bases == applied(reference, records(variants), reference.size)
+    and planted.bases == applied(reference, as_reported(variants), reference.size)
     and planted.bases == applied(reference, as_described(variants), reference.size)
 
   // No two of them overlap, either as they're listed or as they were described.
@@ -226,6 +228,7 @@ pub fn plant(reference: [Base], changes: [Change]) -> Planted {
 
   arrange(edit variants)
   proof records_give_the_same(reference, variants, reference.size)
+  proof anchors_change_nothing(reference, variants, reference.size)
   Planted { bases: splices.apply(reference, variants.map(variant => variant.record)), variants }
 }
 
@@ -275,4 +278,16 @@ proof fn spans_show_overlaps(reference: [Base], a: Variant, b: Variant) {
 
   span_is_taken_up(reference, a, max(a.span_start(), b.span_start()))
   span_is_taken_up(reference, b, max(a.span_start(), b.span_start()))
+}
+
+proof fn anchors_change_nothing(reference: [Base], variants: [Variant], end: Int) {
+  require are_apart(variants), 0 <= end <= reference.size
+  require every variant in variants { is_right(reference, variant) and variant.span_end() <= end }
+  claim applied(reference, records(variants), end) == applied(reference, as_reported(variants), end)
+
+  if variants.last() is some(last) {
+    before = variants[..variants.size - 1]
+    anchors_change_nothing(reference, before, last.record.start)
+    splices.rest_is_copied(reference, as_reported(before), last.record.start, last.reported.start)
+  }
 }
