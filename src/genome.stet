@@ -1,5 +1,5 @@
 // Invents the reference: random bases, with the described repeats written over them.
-import ./description { Count, Reference, Refusal, Repeat }
+import ./description { Count, Position, Reference, Refusal, Repeat }
 import ./dna { Base }
 import ./seeds
 
@@ -8,12 +8,66 @@ pub data Genome { name: Text, gc_content: F64, bases: List<Base>, stretches: Lis
 // One of the places where a repeat is written. `repeat` is its index in the description.
 pub data Stretch { repeat: Size, start: Int, end: Int }
 
+// Whether the stretch is where its repeat was described, is as long, and is inside the reference.
+spec fn is_described(reference: Reference, stretch: Stretch) -> Bool {
+  repeat = reference.repeats.get(stretch.repeat) else return false
+  (any position in repeat.at { position == stretch.start + 1 })
+    and stretch.end - stretch.start == unit_size(repeat) * repeat.copies
+    and 0 <= stretch.start < stretch.end <= reference.length
+}
+
+// Whether the repeat with this index has a stretch at each of the positions.
+spec fn are_listed(stretches: [Stretch], index: Int, positions: [Position]) -> Bool {
+  every position in positions {
+    any stretch in stretches { stretch.repeat == index and stretch.start + 1 == position }
+  }
+}
+
+spec fn unit_size(repeat: Repeat) -> Int {
+  if repeat.unit is some(letters) { letters.size } else { repeat.unit_length else 0 }
+}
+
+// Whether the stretches are just those described, from left to right and apart from each other.
+spec fn are_laid_out(reference: Reference, stretches: [Stretch]) -> Bool {
+  (every stretch in stretches { is_described(reference, stretch) })
+    and (every index, repeat in reference.repeats { are_listed(stretches, index, repeat.at) })
+    and every j in 0..stretches.size {
+      every i in 0..j { stretches[i].end <= stretches[j].start }
+    }
+}
+
+// Whether the stretch is the unit over and over.
+spec fn holds_copies(bases: [Base], stretch: Stretch, unit: [Base]) -> Bool {
+  unit.size > 0
+    and 0 <= stretch.start <= stretch.end <= bases.size
+    and every at in stretch.start..stretch.end {
+      bases[at] == unit[(at - stretch.start) % unit.size]
+    }
+}
+
 pub fn invent(seed: Int, reference: Reference) -> Genome {
+  claim if succeeds {
+    result.bases.size == reference.length and are_laid_out(reference, result.stretches)
+  }
+
+  // No repeat is spoiled by another, and all the places of one have the same unit.
+  claim if succeeds {
+    every stretch in result.stretches {
+      if unit_of(seed, reference.repeats[stretch.repeat], reference.gc_content) returns unit {
+        holds_copies(result.bases, stretch, unit)
+      }
+    }
+  }
+
   stretches = lay_out(reference)
   var rng = seeds.generator(seed, "reference")
   var bases = dna.random_bases(edit rng, reference.length, reference.gc_content)
   units = reference.repeats.map(repeat => unit_of(seed, repeat, reference.gc_content))
-  for stretch in stretches {
+  for index, stretch in stretches {
+    invariant every i in 0..index {
+      holds_copies(bases, stretches[i], units[stretches[i].repeat])
+    }
+
     unit = units[stretch.repeat]
     for at in stretch.start..stretch.end { bases[at] = unit[(at - stretch.start) % unit.size] }
   }
@@ -23,9 +77,18 @@ pub fn invent(seed: Int, reference: Reference) -> Genome {
 
 // Returns the stretches from left to right. One that overwrote another would spoil its repeat.
 fn lay_out(reference: Reference) -> List<Stretch> {
+  claim if succeeds { are_laid_out(reference, result) }
+
   var stretches = List<Stretch>()
   for index, repeat in reference.repeats {
-    for position in repeat.at {
+    invariant every stretch in stretches { is_described(reference, stretch) }
+    invariant every i in 0..index { are_listed(stretches, i, reference.repeats[i].at) }
+
+    for place, position in repeat.at {
+      invariant every stretch in stretches { is_described(reference, stretch) }
+      invariant every i in 0..index { are_listed(stretches, i, reference.repeats[i].at) }
+      invariant are_listed(stretches, index, repeat.at[..place])
+
       start = position - 1
       stretch = Stretch { repeat: index, start, end: start + unit_length(repeat) * repeat.copies }
       if stretch.end > reference.length {
@@ -55,6 +118,9 @@ fn unit_length(repeat: Repeat) -> Int {
 }
 
 fn unit_of(seed: Int, repeat: Repeat, gc_content: F64) -> List<Base> {
+  claim result.size == unit_size(repeat)
+  claim if repeat.unit is some(letters) { dna.spells(letters, result) }
+
   if repeat.unit is some(letters) { return description.to_bases(letters) }
   var rng = seeds.generator(seed, "repeat {repeat.at[0]}")
   dna.random_bases(edit rng, unit_length(repeat), gc_content)
