@@ -49,6 +49,7 @@ pub fn parse(letters: Str) -> List<Base>? {
 
 pub fn text(bases: [Base]) -> Text {
   claim spells(result, bases)
+  claim result.bytes == bases.map(base => base.letter)
 
   bases.map(base => base.letter).into_text() else panic("the letters are ASCII")
 }

@@ -8,9 +8,34 @@ const fasta_line_width = 60
 const best_quality = 40.0
 
 pub fn fasta(name: Str, bases: [Base]) -> Text {
+  // After the title, the lines have the bases' letters and nothing else.
+  claim result.starts_with(">{name}\n")
+  claim unwrapped(result.bytes[name.size + 2..]) == letters(bases)
+
   var text = ">{name}\n"
-  for line in bases.chunks(fasta_line_width) { text.add("{dna.text(line)}\n") }
+  for line in bases.chunks(fasta_line_width) {
+    invariant text.starts_with(">{name}\n")
+    invariant unwrapped(text.bytes[name.size + 2..])
+        + letters(_rest.remaining().flat_map(rest => rest))
+      == letters(bases)
+
+    spec before = text.bytes[name.size + 2..]
+    text.add("{dna.text(line)}\n")
+    prove text.bytes[name.size + 2..] == before + letters(line) + ['\n']
+    proof line_is_unwrapped(before, line)
+  }
+
   text
+}
+
+spec fn unwrapped(lines: [u8]) -> [u8] { lines.filter(byte => byte != '\n') }
+
+spec fn letters(bases: [Base]) -> [u8] { bases.map(base => base.letter) }
+
+proof fn line_is_unwrapped(before: [u8], line: [Base]) {
+  claim unwrapped(before + letters(line) + ['\n']) == unwrapped(before) + letters(line)
+
+  filter_all(letters(line), byte => byte != '\n')
 }
 
 // BED counts from 0, and leaves out the end.
