@@ -1,6 +1,7 @@
 #!/usr/bin/env python3
 """Runs the built program, and checks its files against the spec, using only what they say."""
 import json
+import math
 import os
 import pathlib
 import random
@@ -9,6 +10,9 @@ import shutil
 import subprocess
 
 OUT = pathlib.Path("out")
+SAMPLE_FILES = [
+    "reads/{}.fastq", "answers/{}.fa", "answers/{}.vcf", "answers/{}.tsv", "answers/{}.sam"
+]
 
 
 def generate(description):
@@ -25,8 +29,11 @@ def rows(name, comment):
     return [line.split("\t") for line in lines(name) if not line.startswith(comment)]
 
 
-def fasta(name):
-    return "".join(lines(name)[1:])
+def fasta(name, title):
+    first, *rest = lines(name)
+    assert first == ">" + title and all(re.fullmatch("[ACGT]{1,60}", line) for line in rest)
+    assert all(len(line) == 60 for line in rest[:-1])
+    return "".join(rest)
 
 
 def turned(bases):
@@ -78,25 +85,58 @@ def expected_refusal(reference, changes, read_length):
         return "too few for a read"
 
 
-def check_changes(reference, sample, name):
-    """Returns the records, and each sample base's (position, is_inverted) in the reference."""
-    records, sources, done = [], [], 0
-    for _, position, _, before, after, _, _, info, _, _ in rows(f"answers/{name}.vcf", "#"):
+def check_reference(described):
+    """Checks the reference and repeats.bed against the description, and returns the reference."""
+    chromosome = described.get("name", "chr1")
+    reference = fasta("reference.fa", chromosome)
+    assert len(reference) == described["length"]
+    stretches = []
+    for number, repeat in enumerate(described.get("repeats", []), 1):
+        unit = repeat.get("unit") or reference[repeat["at"][0] - 1:][:repeat["unit_length"]]
+        letters = unit.upper() * repeat.get("copies", 1)
+        for at in repeat["at"]:
+            assert reference.startswith(letters, at - 1)
+            stretches.append((at - 1, at - 1 + len(letters), f"repeat{number}"))
+    assert lines("answers/repeats.bed") == [
+        f"{chromosome}\t{start}\t{end}\t{label}" for start, end, label in sorted(stretches)
+    ]
+    return reference
+
+
+def check_changes(chromosome, reference, sample, described):
+    """Returns the records, and each sample base's (position, is_inverted, part) in the reference.
+
+    A new part begins at each end of an inversion.
+    """
+    name = described["name"]
+    header = [line for line in lines(f"answers/{name}.vcf") if line.startswith("#")]
+    assert f"##contig=<ID={chromosome},length={len(reference)}>" in header
+    assert header[-1].split("\t")[9:] == [name]
+    changes = sorted(described["changes"], key=lambda change: change.get("at", change.get("after")))
+    listed = rows(f"answers/{name}.vcf", "#")
+    assert len(listed) == len(changes)
+
+    records, sources, done, part = [], [], 0, 0
+    for row, change in zip(listed, changes):
+        position, before, after = row[1], row[3], row[4]
+        info = f"KIND={change['type']};DESCRIBED={change.get('at', change.get('after'))}"
+        assert row == [chromosome, position, ".", before, after, ".", "PASS", info, "GT", "1"]
         start = int(position) - 1
         end = start + len(before)
-        assert start >= done and reference[start:end] == before != after
+        assert start >= done and reference[start:end] == before != after and before and after
         records.append((start, end, after))
-        sources += [(at, False) for at in range(done, start)]
+        sources += [(at, False, part) for at in range(done, start)]
         inserted = [None] * (len(after) - 1)
-        if "inversion" in info:
-            sources += [(at, True) for at in reversed(range(start, end))]
+        if change["type"] == "inversion":
+            sources += [(at, True, part + 1) for at in reversed(range(start, end))]
+            part += 2
         elif start == 0 and before[-1] == after[-1]:
-            sources += inserted + [(end - 1, False)]
+            sources += inserted + [(end - 1, False, part)]
         else:
-            sources += [(start, False)] + inserted
+            sources += [(start, False, part)] + inserted
         done = end
     assert applied(reference, records) == sample
-    return records, sources + [(at, False) for at in range(done, len(reference))]
+    return records, sources + [(at, False, part) for at in range(done, len(reference))]
 
 
 def aligned_bases(reference, row):
@@ -111,44 +151,82 @@ def aligned_bases(reference, row):
             distance += step in "ID" or (step == "M" and bases[offset] != reference[at])
             offset += step != "D"
             at += step in "MD"
-    assert offset == len(bases) and f"NM:i:{distance}" in row
+    assert offset == len(bases) and row[12] == f"NM:i:{distance}"
     return pairs
 
 
-def check_alignments(reference, found, read, sources, is_backward):
-    expected = {
-        offset: (source[0], source[1] != is_backward)
-        for offset, source in enumerate(sources[::-1] if is_backward else sources) if source
-    }
-    assert [int(row[1]) & ~16 for row in found] == [0 if expected else 4] + [2048] * len(found[1:])
+def check_alignments(chromosome, reference, found, read, sources, is_backward):
+    expected = {}
+    for offset, source in enumerate(sources[::-1] if is_backward else sources):
+        if source:
+            at, is_inverted, part = source
+            expected.setdefault(part, {})[offset] = (at, is_inverted != is_backward)
     assert all(row[9] == (turned(read) if int(row[1]) & 16 else read) for row in found)
-    pairs = [pair for row in found if expected for pair in aligned_bases(reference, row).items()]
-    assert sorted(pairs) == sorted(expected.items())
+    if not expected:
+        assert [row[1:6] + row[12:] for row in found] == [["4", "*", "0", "0", "*"]]
+        return
+
+    # There's a line for each part. The primary one comes first, and no other is longer.
+    parts = [aligned_bases(reference, row) for row in found]
+    assert sorted(parts, key=min) == list(expected.values())
+    assert [int(row[1]) & ~16 for row in found] == [0] + [2048] * len(found[1:])
+    assert len(parts[0]) == max(map(len, parts))
+    for row in found:
+        others = "".join(sa_entry(other) for other in found if other is not row)
+        assert (row[2], row[4]) == (chromosome, "60")
+        assert row[13:] == (["SA:Z:" + others] if others else [])
 
 
-def check_sample(reference, name, settings):
-    sample = fasta(f"answers/{name}.fa")
-    records, sources = check_changes(reference, sample, name)
+def sa_entry(row):
+    strand = "-" if int(row[1]) & 16 else "+"
+    return f"{row[2]},{row[3]},{strand},{row[5]},{row[4]},{row[12].split(':')[2]};"
+
+
+def check_sample(chromosome, reference, described, settings):
+    name = described["name"]
+    sample = fasta(f"answers/{name}.fa", name)
+    records, sources = check_changes(chromosome, reference, sample, described)
     fastq, origins = lines(f"reads/{name}.fastq"), rows(f"answers/{name}.tsv", "read\t")
+    assert lines(f"answers/{name}.sam")[1:3] == [
+        f"@SQ\tSN:{chromosome}\tLN:{len(reference)}", f"@RG\tID:{name}\tSM:{name}"
+    ]
+    score = round(-10 * math.log10(max(settings["error_rate"], 0.0001)))
+    qualities = chr(33 + score) * settings["length"]
     alignments = {}
     for row in rows(f"answers/{name}.sam", "@"):
+        assert row[6:9] + row[10:12] == ["*", "0", "0", qualities, f"RG:Z:{name}"]
         alignments.setdefault(row[0], []).append(row)
-    assert len(fastq) == 4 * len(origins) == 4 * len(alignments)
+    assert len(fastq) == 4 * len(origins) and list(alignments) == [row[0] for row in origins]
 
-    depths = [0] * len(sample)
+    # How many reads have both a base and the next one.
+    depths = [0] * (len(sample) - 1)
     for index, (read_name, first, last, strand, errors) in enumerate(origins):
-        title, read, plus, qualities = fastq[4 * index:4 * index + 4]
-        assert (title, plus) == ("@" + read_name, "+")
+        title, read, *rest = fastq[4 * index:4 * index + 4]
+        assert (title, rest) == ("@" + read_name, ["+", qualities])
         start, end = int(first) - 1, int(last)
-        assert len(read) == len(qualities) == end - start == settings["length"]
+        assert len(read) == end - start == settings["length"] and 0 <= start and end <= len(sample)
         origin = {"+": sample[start:end], "-": turned(sample[start:end])}[strand]
         differences = [f"{i + 1}:{a}>{b}" for i, (a, b) in enumerate(zip(origin, read)) if a != b]
         assert errors == (",".join(differences) or ".")
-        check_alignments(reference, alignments[read_name], read, sources[start:end], strand == "-")
-        for at in range(start, end):
+        found = alignments[read_name]
+        check_alignments(chromosome, reference, found, read, sources[start:end], strand == "-")
+        for at in range(start, end - 1):
             depths[at] += 1
     assert min(depths) >= settings["depth"]
     return sample, records
+
+
+def check_dataset(description):
+    """Checks every file. Returns the reference, and each sample with its records."""
+    samples, chromosome = description["samples"], description["reference"].get("name", "chr1")
+    names = ["reference.fa", "answers/repeats.bed"] + [
+        pattern.format(sample["name"]) for sample in samples for pattern in SAMPLE_FILES
+    ]
+    assert {path for path in OUT.rglob("*") if path.is_file()} == {OUT / name for name in names}
+    reference = check_reference(description["reference"])
+    return reference, [
+        check_sample(chromosome, reference, sample, description["reads"]) for sample in samples
+    ]
 
 
 def random_change(rng, size):
@@ -168,18 +246,20 @@ def audit_small(seed):
     reference = "".join(rng.choice(["A", "T", "AT", "G", "CAG"]) * rng.randint(1, 4) for _ in range(8))
     changes = [random_change(rng, len(reference)) for _ in range(rng.randint(1, 4))]
     settings = {"length": rng.randint(2, 16), "depth": 2, "error_rate": rng.choice([0, 0.1, 1])}
-    result = generate({
+    description = {
         "seed": seed,
         "reference": {"length": len(reference), "repeats": [{"at": [1], "unit": reference}]},
         "reads": settings,
         "samples": [{"name": "s", "changes": changes}],
-    })
+    }
+    result = generate(description)
     refusal = expected_refusal(reference, changes, settings["length"])
     if refusal:
         assert result.returncode == 1 and refusal in result.stderr and not OUT.exists(), result
         return refusal
-    assert result.returncode == 0 and fasta("reference.fa") == reference, result
-    sample, records = check_sample(reference, "s", settings)
+    assert result.returncode == 0, result
+    written, [(sample, records)] = check_dataset(description)
+    assert written == reference
     assert sample == applied(reference, [as_splice(reference, change) for change in changes])
     assert records == sorted(expected_record(reference, change) for change in changes)
     return "made"
@@ -193,15 +273,16 @@ def audit_large():
         lambda at: {"type": "deletion", "at": at, "length": 1 + at % 199},
         lambda at: {"type": "inversion", "at": at, "length": 20 + at % 199},
     ]
-    settings = {"length": 150, "depth": 5, "error_rate": 0.01}
-    result = generate({
+    description = {
         "seed": -1,
         "reference": {"length": 200_000},
-        "reads": settings,
+        "reads": {"length": 150, "depth": 5, "error_rate": 0.01},
         "samples": [{"name": "s", "changes": [kinds[i % 4](500 * i) for i in range(1, 400)]}],
-    })
+    }
+    result = generate(description)
     assert result.returncode == 0, result
-    assert len(check_sample(fasta("reference.fa"), "s", settings)[1]) == 399
+    _, [(_, records)] = check_dataset(description)
+    assert len(records) == 399
 
 
 outcomes = []
