@@ -1,5 +1,6 @@
 #!/usr/bin/env python3
 """Runs the built program, and checks its files against the spec, using only what they say."""
+import collections
 import json
 import math
 import os
@@ -240,8 +241,26 @@ def random_change(rng, size):
     return {"type": kind, "at": at, "length": rng.randint(1, min(5, size - at + 1))}
 
 
+def audit(description, reference, changes_by_sample):
+    """Runs a description whose reference and changes' bases are known, and returns how it went."""
+    result = generate(description)
+    for sample, changes in zip(description["samples"], changes_by_sample):
+        refusal = expected_refusal(reference, changes, description["reads"]["length"])
+        if refusal:
+            assert result.returncode == 1 and not OUT.exists(), result
+            assert f"sample {sample['name']}: " in result.stderr and refusal in result.stderr, result
+            return refusal
+    assert result.returncode == 0, result
+    written, samples = check_dataset(description)
+    assert written == reference
+    for (sample, records), changes in zip(samples, changes_by_sample):
+        assert sample == applied(reference, [as_splice(reference, change) for change in changes])
+        assert records == sorted(expected_record(reference, change) for change in changes)
+    return "made"
+
+
 def audit_small(seed):
-    """Tries a crowded reference that's full of repeats, and returns how it went."""
+    """Tries a crowded reference that's full of repeats."""
     rng = random.Random(seed)
     reference = "".join(rng.choice(["A", "T", "AT", "G", "CAG"]) * rng.randint(1, 4) for _ in range(8))
     changes = [random_change(rng, len(reference)) for _ in range(rng.randint(1, 4))]
@@ -252,17 +271,81 @@ def audit_small(seed):
         "reads": settings,
         "samples": [{"name": "s", "changes": changes}],
     }
-    result = generate(description)
-    refusal = expected_refusal(reference, changes, settings["length"])
-    if refusal:
-        assert result.returncode == 1 and refusal in result.stderr and not OUT.exists(), result
-        return refusal
+    return audit(description, reference, [changes])
+
+
+def random_reference(rng):
+    """Describes 48 random bases, with repeats of up to 12 that are given in no order."""
+    places = rng.sample([1, 13, 25, 37], 4)
+    repeats = [
+        {"at": at, "copies": rng.randint(1, 4)}
+        | rng.choice([{"unit": rng.choice(["a", "CA", "ttG"])}, {"unit_length": rng.randint(1, 3)}])
+        for at in (places[:2], places[2:3], places[3:])
+    ]
+    return {
+        "name": rng.choice(["chr1", "plasmid_2.1"]),
+        "length": 48,
+        "gc_content": rng.choice([0, 0.5, 1]),
+        "repeats": repeats[:rng.randint(0, 3)],
+    }
+
+
+def left_to_chance(rng, change):
+    if change["type"] == "substitution":
+        return {"type": "substitution", "at": change["at"]}
+    if change["type"] == "insertion":
+        return {"type": "insertion", "after": change["after"], "length": rng.choice([1, 1, 2, 9])}
+    return change
+
+
+def find_random_bases(seed, described, changes):
+    """Returns the reference, and the changes with the bases that each gets in a sample by itself."""
+    chosen = {
+        f"alone{index}": change for index, change in enumerate(changes)
+        if change["type"] in ("substitution", "insertion") and not {"base", "bases"} & set(change)
+    }
+    result = generate({
+        "seed": seed,
+        "reference": described,
+        "reads": {"length": 48, "depth": 1},
+        "samples": [{"name": name, "changes": [change]} for name, change in chosen.items()],
+    })
     assert result.returncode == 0, result
-    written, [(sample, records)] = check_dataset(description)
-    assert written == reference
-    assert sample == applied(reference, [as_splice(reference, change) for change in changes])
-    assert records == sorted(expected_record(reference, change) for change in changes)
-    return "made"
+    known = []
+    for index, change in enumerate(changes):
+        name = f"alone{index}"
+        if name in chosen and change["type"] == "substitution":
+            change = change | {"base": fasta(f"answers/{name}.fa", name)[change["at"] - 1]}
+        elif name in chosen:
+            bases = fasta(f"answers/{name}.fa", name)[change["after"]:][:change["length"]]
+            assert set(bases) <= set({0: "AT", 0.5: "ACGT", 1: "CG"}[described["gc_content"]])
+            change = change | {"bases": bases}
+        known.append(change)
+    return check_reference(described), known
+
+
+def audit_family(seed):
+    """Tries several samples that share some changes, with most of the bases left to chance."""
+    rng = random.Random(seed)
+    described = random_reference(rng)
+    pool = [random_change(rng, described["length"]) for _ in range(6)]
+    pool = [left_to_chance(rng, change) if rng.random() < 0.8 else change for change in pool]
+    reference, known = find_random_bases(seed, described, pool)
+    names = rng.sample(["mother", "Father", "child-1", "repeats", "read"], rng.randint(2, 4))
+    picks = [rng.sample(range(len(pool)), rng.randint(0, 4)) for _ in names]
+    description = {
+        "seed": seed,
+        "reference": described,
+        "reads": {
+            "length": rng.randint(2, 40),
+            "depth": rng.randint(1, 3),
+            "error_rate": rng.choice([0, 0.02, 0.3]),
+        },
+        "samples": [
+            {"name": name, "changes": [pool[i] for i in pick]} for name, pick in zip(names, picks)
+        ],
+    }
+    return audit(description, reference, [[known[i] for i in pick] for pick in picks])
 
 
 def audit_large():
@@ -285,12 +368,19 @@ def audit_large():
     assert len(records) == 399
 
 
-outcomes = []
-for seed in range(600):
-    try:
-        outcomes.append(audit_small(seed))
-    except AssertionError:
-        print("failed with", pathlib.Path("in.json").read_text())
-        raise
-assert outcomes.count("made") > 200 and outcomes.count("overlaps") > 100
+def outcomes_of(audit_seed, count):
+    outcomes = collections.Counter()
+    for seed in range(count):
+        try:
+            outcomes[audit_seed(seed)] += 1
+        except AssertionError:
+            print("failed with", pathlib.Path("in.json").read_text())
+            raise
+    return outcomes
+
+
+small = outcomes_of(audit_small, 600)
+assert small["made"] > 200 and small["overlaps"] > 100, small
+families = outcomes_of(audit_family, 400)
+assert families["made"] > 150 and families["overlaps"] > 50, families
 audit_large()
