@@ -14,14 +14,12 @@ pub fn fasta(name: Str, bases: [Base]) -> Text {
 
   var text = ">{name}\n"
   for line in bases.chunks(fasta_line_width) {
-    invariant text.starts_with(">{name}\n")
     invariant unwrapped(text.bytes[name.size + 2..])
         + letters(_rest.remaining().flat_map(rest => rest))
       == letters(bases)
 
     spec before = text.bytes[name.size + 2..]
     text.add("{dna.text(line)}\n")
-    prove text.bytes[name.size + 2..] == before + letters(line) + ['\n']
     proof line_is_unwrapped(before, line)
   }
 

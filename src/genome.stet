@@ -63,11 +63,7 @@ pub fn invent(seed: Int, reference: Reference) -> Genome {
   var rng = seeds.generator(seed, "reference")
   var bases = dna.random_bases(edit rng, reference.length, reference.gc_content)
   units = reference.repeats.map(repeat => unit_of(seed, repeat, reference.gc_content))
-  for index, stretch in stretches {
-    invariant every i in 0..index {
-      holds_copies(bases, stretches[i], units[stretches[i].repeat])
-    }
-
+  for stretch in stretches {
     unit = units[stretch.repeat]
     for at in stretch.start..stretch.end { bases[at] = unit[(at - stretch.start) % unit.size] }
   }
@@ -81,13 +77,10 @@ fn lay_out(reference: Reference) -> List<Stretch> {
 
   var stretches = List<Stretch>()
   for index, repeat in reference.repeats {
-    invariant every stretch in stretches { is_described(reference, stretch) }
     invariant every i in 0..index { are_listed(stretches, i, reference.repeats[i].at) }
 
-    for place, position in repeat.at {
+    for position in repeat.at {
       invariant every stretch in stretches { is_described(reference, stretch) }
-      invariant every i in 0..index { are_listed(stretches, i, reference.repeats[i].at) }
-      invariant are_listed(stretches, index, repeat.at[..place])
 
       start = position - 1
       stretch = Stretch { repeat: index, start, end: start + unit_length(repeat) * repeat.copies }

@@ -253,6 +253,7 @@ proof fn records_give_the_same(reference: [Base], variants: [Variant], end: Int)
   }
 }
 
+// What `Variant.of` claims, for the lemmas below.
 spec fn is_right(reference: [Base], variant: Variant) -> Bool {
   is_faithful(reference, variant)
     and is_well_placed(reference, variant)
@@ -268,16 +269,8 @@ proof fn spans_show_overlaps(reference: [Base], a: Variant, b: Variant) {
   require is_right(reference, a), is_right(reference, b)
   claim do_overlap(a, b) == share_a_base(reference, a.change, b.change)
 
-  prove every at in 0..reference.size {
-    (takes_up(reference, a.change, at) and takes_up(reference, b.change, at))
-      == (max(a.span_start(), b.span_start()) <= at < min(a.span_end(), b.span_end()))
-  } by {
-    span_is_taken_up(reference, a, at)
-    span_is_taken_up(reference, b, at)
-  }
-
+  // If two spans share a base, they share the one where the later of them starts.
   span_is_taken_up(reference, a, max(a.span_start(), b.span_start()))
-  span_is_taken_up(reference, b, max(a.span_start(), b.span_start()))
 }
 
 proof fn anchors_change_nothing(reference: [Base], variants: [Variant], end: Int) {
