@@ -71,17 +71,44 @@ A sample's reads are kept in memory. Five million bases at a depth of 30 take ab
 350 MB.
 
 ## What's proved and what's tested
-Proved, for the sequences, changes and reads as they are in memory:
-- Applying the listed changes to the reference gives the sample. So does applying them where they
-  were described, and each is listed once.
-- Each listed insertion or deletion is leftmost: none of the same size further left would make the
-  same difference to the reference.
-- No two changes in an accepted sample overlap, and the check for that refuses only those that do.
-- Every read matches its origin apart from its listed errors, and every listed error is real.
-- Every two neighboring bases of a sample are together in at least `depth` reads.
+The proofs start from the description once it has been read. They end at the sequences, changes,
+reads and alignments in memory, except where a file is named.
 
-Only tested: reading the description and turning it into changes, which bases pair with which, the
-repeats, the error rate, the alignments, the text of every file, that a description repeats exactly,
-and that a crash leaves a whole dataset or none. test/audit.py checks the built program's files
-against a separate, plain model, on 600 random descriptions. The files haven't been tried with
-samtools or bcftools.
+**Proved**
+- **Samples.** A sample has each change that you described, once, and no other: at that position,
+  with the bases or the length that you gave, and with an inversion reversed and complemented. A
+  pairs with T, and C with G.
+- **Listed changes.** Applying them to the reference gives the sample. Each insertion or deletion is
+  leftmost: none of the same size further left would make the same difference to the reference. Each
+  has a REF and an ALT, which for an insertion or deletion both have the base before it, or the base
+  after it at the very start.
+- **Refusals.** A sample is refused if two of its changes take up the same base, if a change runs
+  past the end, changes nothing or deletes the whole reference, or if it's shorter than a read.
+  Building it and cutting it into reads refuse nothing else.
+- **Reads.** Every read matches its origin apart from its listed errors, and every listed error is
+  real. Every two neighboring bases of a sample are together in at least `depth` reads.
+- **Alignments.** Each base of a read is aligned once, to the base of the reference that it came
+  from, unless it was inserted. Gaps are where the listed changes have them, and the longest part of
+  a split read is first. An aligned base differs from the reference only at a listed substitution or
+  a listed error. That a read is split only at an inversion's ends is only tested.
+- **Repeats.** In an accepted reference, each repeat's unit is written `copies` times at each of its
+  positions, and no two repeats overlap. That no other repeats are refused is only tested.
+- **Files.** The code that writes a sample's files is given that sample, its changes and its reads.
+  After its title, a FASTA file's text is just its sequence's letters and line ends. The program
+  changes the disk only by one call to the standard library, which it asks for a whole new folder
+  that replaces nothing. Nothing that makes a dataset can use the clock, the system's random numbers
+  or another file.
+
+**Checked on every run:** the ranges and names in the description, and that each change has the
+shape of its kind. The proofs don't rule out a panic, or running out of memory.
+
+**Only tested**
+- Reading the JSON, and that every sample's files are written, under the right names.
+- The text of the VCF, FASTQ, TSV, SAM and BED files, including CIGARs, flags, and NM and SA tags.
+- Which random bases are chosen, `gc_content`, the error rate and the qualities.
+- That a description repeats exactly, and that one sample doesn't affect another.
+- That a crash leaves a whole dataset or none, and that a folder with anything in it is left alone.
+
+test/audit.py checks every file that the built program writes against a separate, plain model. It
+tries 600 crowded descriptions of one sample, 400 of several samples with bases left to chance, and
+one of 200,000 bases. The files haven't been tried with samtools or bcftools.
