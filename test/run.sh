@@ -28,6 +28,16 @@ grep -qx mine new/reference.fa
 expect_exit 3 small.json small.json
 grep -q seed small.json
 
+# The dataset would take this folder's place, and leave the shell in one that's gone.
+mkdir here
+for out in "$PWD/here" .; do
+  code=0
+  (cd here && "$PROGRAM" ../small.json "$out") 2> stderr || code=$?
+  echo "exit code $code, $(cat stderr)" > actual
+  echo "exit code 3, seqfixture: can't create $out: it's the working folder, so name a new one inside it" |
+    diff - actual
+done
+
 expect_exit 2 missing.json out
 expect_exit 2 small.json
 expect_exit 0 --help
