@@ -1,0 +1,67 @@
+#!/usr/bin/env python3
+"""Names the output folder in many ways, from many places, and looks at what the caller then sees."""
+import itertools
+import os
+import pathlib
+import subprocess
+import tempfile
+
+
+def contents(folder):
+    return {
+        str(path.relative_to(folder)): path.is_file() and path.read_bytes()
+        for path in folder.rglob("*")
+    }
+
+
+def run(description, out):
+    return subprocess.run([os.environ["PROGRAM"], description, out], capture_output=True, text=True)
+
+
+def check(state, place, spelling, is_absolute):
+    """Asks for the folder parent/out, while standing in `place`."""
+    top = pathlib.Path(tempfile.mkdtemp(dir=HOME))
+    out = top / "parent/out"
+    (top / "parent").mkdir()
+    (top / "elsewhere").mkdir()
+    (top / "to-parent").symlink_to("parent")
+    (top / "to-out").symlink_to("parent/out")
+    (top / "linked.json").symlink_to(DESCRIPTION)
+    if state != "missing":
+        out.mkdir()
+    if state == "full":
+        (out / "reference.fa").write_text("mine")
+    if not (top / place).exists():
+        return
+
+    os.chdir(top / place)
+    prefix = top if is_absolute else os.path.relpath(top)
+    path = f"{prefix}/{spelling}"
+    before = contents(top)
+    result = run(f"{prefix}/linked.json", path)
+
+    # Whatever happens, the caller still has a folder to stand in.
+    assert os.path.samefile(".", top / place), result
+    if state != "full" and place != "parent/out" and spelling in PLAIN_SPELLINGS:
+        assert result.returncode == 0 and contents(pathlib.Path(path)) == DATASET, result
+    else:
+        assert result.returncode == 3 and contents(top) == before, result
+
+
+# These end in the folder's own name.
+PLAIN_SPELLINGS = ["parent/out", "parent/out/", "to-parent/out", "elsewhere/../parent/out"]
+OTHER_SPELLINGS = ["parent/out/.", "to-out", "to-out/"]
+
+HOME = pathlib.Path.cwd()
+DESCRIPTION = HOME / "in.json"
+DESCRIPTION.write_text('{"seed": 1, "reference": {"length": 200}, "samples": [{"name": "s"}]}')
+assert run(DESCRIPTION, "expected").returncode == 0
+DATASET = contents(HOME / "expected")
+
+for case in itertools.product(
+    ["missing", "empty", "full"],
+    [".", "parent", "parent/out", "elsewhere"],
+    PLAIN_SPELLINGS + OTHER_SPELLINGS,
+    [False, True],
+):
+    check(*case)
