@@ -46,4 +46,6 @@
   the same order as the reads.
 - In it, a read that crosses an inversion's end is split, and its longest part is the primary one.
   Inserted bases at a read's end are soft-clipped, and a read that's all inserted is unmapped.
+- The folder that holds OUT has to exist. An empty OUT keeps its permissions, but gets the group
+  that a new folder would.
 - A run that's killed may leave `.partial-tree-of-OUT` beside OUT, which the next run removes.

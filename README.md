@@ -7,9 +7,10 @@ should find. The same description always gives the same files.
     stet build
     tmp/main examples/demo.json tmp/demo
 
-The folder must be new or empty, and appears whole or not at all. The exit code is 1 if the
-description is refused, 2 for a wrong command line or a description that can't be read, and 3 if the
-folder can't be written.
+The folder must be new or empty, and appears whole or not at all. It takes an empty folder's place,
+so it can't be the one that you're working in, or a link. The exit code is 1 if the description is
+refused, 2 for a wrong command line or a description that can't be read, and 3 if the folder can't
+be written.
 
 ## The description
 This is examples/demo.json. Positions count the reference's bases from 1, whatever else changes.
@@ -107,7 +108,8 @@ shape of its kind. The proofs don't rule out a panic, or running out of memory.
 - The text of the VCF, FASTQ, TSV, SAM and BED files, including CIGARs, flags, and NM and SA tags.
 - Which random bases are chosen, `gc_content`, the error rate and the qualities.
 - That a description repeats exactly, and that one sample doesn't affect another.
-- That a crash leaves a whole dataset or none, and that a folder with anything in it is left alone.
+- That a crash leaves a whole dataset or none, and that the working folder, or one with anything in
+  it, is left alone.
 
 test/audit.py checks every file that the built program writes against a separate, plain model. It
 tries 600 crowded descriptions of one sample, 400 of several samples with bases left to chance, and

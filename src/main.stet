@@ -15,7 +15,7 @@ import ./samples
 // Invents a small genome and samples of it, and writes their reads with the exact answers.
 data Options {
   description: cli.File,  // a JSON file that says what to make
-  out: cli.File,          // the folder to create, which must be new or empty
+  out: cli.File,          // the folder to create: new or empty, and not the working one
 }
 
 Options is cli.Cli { description as "DESCRIPTION", out as "OUT" }
@@ -25,7 +25,12 @@ const unreadable: u8 = 2
 const unwritable: u8 = 3
 
 // The only way to change a file is to save a new folder whole, which may not replace an old one.
-claim never uses files except [io.read, file_trees.save_tree_with, TreeWriter.add_file]
+claim never uses files except [
+  io.read,
+  io.is_same_file,
+  file_trees.save_tree_with,
+  TreeWriter.add_file,
+]
 
 claim before file_trees.save_tree_with(_, options, _) {
   not options.replace_target and options.durable and not file_trees.save_tree_with called
@@ -115,6 +120,15 @@ fn add_reads(
 
 fn add_file(edit tree: TreeWriter, name: Str, text: Str) { tree.add_file(name, add => add(text)) }
 
+// A dataset takes an empty folder's place, so the user's shell would be left in one that's gone.
+fn refuse_working_folder(out: Path) {
+  // A run from a folder that the user may not look in, as after sudo, can still write elsewhere.
+  is_working_folder = io.is_same_file(out, ".") catch io.Error { reason: :denied, .. } { false }
+  if is_working_folder {
+    fail error.other("it's the working folder, so name a new one inside it")
+  }
+}
+
 fn report(exit_code: u8, message: Str) -> u8 {
   io.report(exit_code, "seqfixture: {system.unquoted_line(message)}")
 }
@@ -122,10 +136,14 @@ fn report(exit_code: u8, message: Str) -> u8 {
 fn main() -> u8 {
   options = cli.read<Options>("seqfixture") catch e { return cli.report(e) }
   source = io.read(options.description.path()) catch e { return report(unreadable, "{e}") }
-  save_dataset(options.out.path(), description.parse(source)) catch e {
+  {
+    wanted = description.parse(source)
+    refuse_working_folder(options.out.path())
+    save_dataset(options.out.path(), wanted)
+  } catch e {
     return match e {
       Refusal(refusal) => report(refused, "{options.description.text()}: {refusal.message}")
-      error.Error(failure) => report(unwritable, "can't create {options.out.text()}: {failure}")
+      else => report(unwritable, "can't create {options.out.text()}: {e}")
     }
   }
 

@@ -107,6 +107,14 @@ test "a folder that has anything in it is left alone" with scenarios {
   })
 }
 
+test "a working folder that can't be looked in doesn't stop a run"
+    with Fs, Disk, FileInfo, FileControl = system.FakeDisk.new() {
+  io.make_folders("/empty")
+  Fs.denied = ["."]
+  expect io.is_same_file("/empty", ".") fails io.Error { reason: :denied, .. }
+  expect refuse_working_folder("/empty") succeeds
+}
+
 test "whatever fails, there's a whole dataset or none" with scenarios {
   with_description(small, () => check_all_or_nothing("in out"))
 }
