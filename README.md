@@ -94,11 +94,12 @@ reads and alignments in memory, except where a file is named.
   a listed error. That a read is split only at an inversion's ends is only tested.
 - **Repeats.** In an accepted reference, each repeat's unit is written `copies` times at each of its
   positions, and no two repeats overlap. That no other repeats are refused is only tested.
-- **Files.** The code that writes a sample's files is given that sample, its changes and its reads.
+- **Files.** The code that writes the reference is given the described one, and each sample is built
+  on it. The code that writes a sample's files is given that sample, its changes and its reads.
   After its title, a FASTA file's text is just its sequence's letters and line ends. The program
   changes the disk only by one call to the standard library, which it asks for a whole new folder
-  that replaces nothing. Nothing that makes a dataset can use the clock, the system's random numbers
-  or another file.
+  that replaces nothing but an empty one. Nothing that makes a dataset can use the clock, the
+  system's random numbers or another file.
 
 **Checked on every run:** the ranges and names in the description, and that each change has the
 shape of its kind. The proofs don't rule out a panic, or running out of memory.

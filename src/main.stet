@@ -41,6 +41,24 @@ fn save_dataset(out: Path, wanted: Description) uses files, unix.Process.user {
   // With no clock, no Random and no file to read, each run of a description gives the same files.
   claim never uses files except [file_trees.save_tree_with, TreeWriter.add_file]
 
+  // There's one reference, the described one, and each sample is made from it.
+  claim before genome.invent(seed, described) {
+    seed == wanted.seed and described == wanted.reference and not genome.invent called
+  }
+
+  claim before add_reference(_, written) {
+    last genome.invent(_, _) returned invented
+      and written.bases == invented.bases
+      and written.stretches == invented.stretches
+  }
+
+  claim before add_sample(_, described, built_on, sample) {
+    described.reads == wanted.reads
+      and wanted.samples.has(sample)
+      and last genome.invent(_, _) returned invented
+      and built_on.bases == invented.bases
+  }
+
   reference = genome.invent(wanted.seed, wanted.reference)
   options = system.TreeOptions {
     max_total_bytes: Size.largest(),
@@ -50,10 +68,16 @@ fn save_dataset(out: Path, wanted: Description) uses files, unix.Process.user {
   }
 
   file_trees.save_tree_with(out, options, tree => {
-    add_file(edit tree, "reference.fa", formats.fasta(reference.name, reference.bases))
-    add_file(edit tree, "answers/repeats.bed", formats.repeats_bed(reference))
+    add_reference(edit tree, reference)
     for sample in wanted.samples { add_sample(edit tree, wanted, reference, sample) }
   })
+}
+
+fn add_reference(edit tree: TreeWriter, reference: Genome) {
+  claim before formats.fasta(_, bases) { bases == reference.bases }
+
+  add_file(edit tree, "reference.fa", formats.fasta(reference.name, reference.bases))
+  add_file(edit tree, "answers/repeats.bed", formats.repeats_bed(reference))
 }
 
 fn add_sample(edit tree: TreeWriter, wanted: Description, reference: Genome, sample: Sample) {
