@@ -23,6 +23,7 @@ pub fn Writer.new(
   qualities: Str,
 ) -> Writer {
   proved require sources.are_well_formed(listed, reference.bases.size)
+  claim result.layout.listed == listed and result.layout.reference_size == reference.bases.size
 
   Writer { reference, sample_name, layout: Layout(reference.bases.size, listed), qualities }
 }

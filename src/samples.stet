@@ -67,6 +67,9 @@ pub spec fn is_as_described(reference: [Base], sample: Sample, planted: Planted)
 
 pub fn build(seed: Int, reference: Genome, sample: Sample) -> Planted {
   claim if succeeds { is_as_described(reference.bases, sample, result) }
+  claim if succeeds {
+    every wanted in sample.changes { is_possible(reference.bases, wanted) }
+  }
 
   // If each change is possible by itself, then only an overlap is refused.
   claim if resolve_all(seed, reference, sample) returns changes {
