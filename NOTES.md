@@ -40,7 +40,8 @@
 - A change's random bases depend on the seed and its position, so samples can share a change.
 - Editing, adding or moving a sample leaves the reference and the other samples as they were. A new
   error rate leaves the reads where they were.
-- Each end of a sample has `depth` reads that reach it exactly, which may look like duplicates.
+- Each end of a sample has `depth` reads that reach it exactly, which may look like duplicates. About
+  a read's length in from each end, the depth peaks at twice that.
 - Every base has the same quality, which is the error rate's Phred score, up to 40.
 - The SAM file says where a read came from, even if it fits as well elsewhere in a repeat. It's in
   the same order as the reads.

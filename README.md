@@ -44,7 +44,7 @@ This is examples/demo.json. Positions count the reference's bases from 1, whatev
 | `seed` | Any whole number that fits in 64 signed bits. |
 | `reference` | Its `length`, and optionally its `name` (chr1), `gc_content` (0.5) and `repeats`. |
 | a repeat | A given `unit`, or a random one of `unit_length`, written `copies` times in a row (1) at each position in `at`. One copy of a given unit is a way to fix some bases. |
-| `reads` | Optional: their `length` (100), the `depth` (10), and the `error_rate` per base (0.01). Every base is in at least `depth` reads, and the mean is about 15% more. |
+| `reads` | Optional: their `length` (100), the `depth` (10), and the `error_rate` per base (0.01). Every base is in at least `depth` reads, and the mean is about 15% more in a long sample, but up to 100% more in one that's little longer than a read. |
 | `samples` | Each has a `name`, and optionally `changes`. |
 
 | A change's `type` | Its fields |
@@ -69,7 +69,8 @@ beside it, and the part of a repeat between there and where you put it.
 | `answers/repeats.bed` | Where the repeats were written, counting from 0 as BED does. |
 
 A sample's reads are kept in memory. Five million bases at a depth of 30 take about 5 seconds and
-350 MB.
+350 MB. A description that needs more memory than you have isn't refused, and runs until that's
+used up.
 
 ## What's proved and what's tested
 The proofs start from the description once it has been read. They end at the sequences, changes,

@@ -30,6 +30,12 @@ test "the mean depth is a little above the least, and the reads are shuffled" {
   expect not starts[..20].is_sorted()
 }
 
+test "a short sample's mean depth is up to twice the least" {
+  (size, low, high) = each((101, 195, 200), (150, 160, 180), (500, 125, 135))
+  reads = cut_random(size, Sequencing { length: 100, depth: 100 })
+  expect low <= reads.size * 100 / size <= high
+}
+
 test "a new error rate leaves the reads where they were" {
   expect cut_random(999, Sequencing { error_rate: 0.0 }).map(read => (read.start, read.strand))
     == cut_random(999, Sequencing { error_rate: 0.3 }).map(read => (read.start, read.strand))
