@@ -5,9 +5,20 @@
   other strand, so `AAC` becomes `GTT`, which is what a pipeline calls an inversion.
 - **What if the leftmost position of an insertion or deletion lies at or beyond another change?**
   Then it can't both be reported there and give the sample, and two such changes may even cancel
-  out. They count as overlapping, and are refused.
+  out. They count as overlapping, and are refused. So a repeat can't have a substitution with a
+  deletion to its right, and for changes that are close together the seed can decide: a substitution
+  at 100 with a deletion at 102 is refused for one seed in four.
 - **Do changes that only touch overlap?** Only if their answers would share a base. VCF lists an
   insertion or deletion along with the base before it, so no other change may alter that base.
+- **What if changes add up to something simpler?** They're listed as described, though a pipeline
+  would report the simpler one. In `GCAGTC`, deleting the A and turning the next G into A just
+  deletes that G, and inverting `ACT` just turns its C into G. They could be refused or merged.
+- **Where does a read from inside a repeat's added copies belong?** It's all inserted, so the SAM
+  file has it unmapped, though an aligner would find an exact match in the repeat.
+- **May a random unit be a repeat itself?** It may, so a `unit_length` of 2 gives a run of one letter
+  for one seed in four.
+- **Should the working folder be allowed as OUT?** It's refused, since the files could only appear
+  there one at a time, against rule 7.
 - **Which errors do reads have?** Only wrong letters, as short-read sequencers mostly make. No read
   gains or loses a base.
 - **How many chromosomes, and are reads paired?** The spec speaks of one string, so there is one
