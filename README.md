@@ -57,6 +57,10 @@ This is examples/demo.json. Positions count the reference's bases from 1, whatev
 Changes in a sample may not overlap. An insertion or deletion also takes up the base that VCF lists
 beside it, and the part of a repeat between there and where you put it.
 
+Changes are listed as you described them, even if they add up to something simpler. A pipeline may
+report the simpler form, such as C to G for an inverted ACT, so compare results by the sequence that
+they give.
+
 ## The dataset
 | File | Contents |
 |-|-|
