@@ -158,3 +158,66 @@ test "editing one sample leaves the reference and the other samples as they were
     expect read_file("again/reads/a.fastq")?.replace("@a", "@b") != read_file("again/reads/b.fastq")
   })
 }
+
+// Describes ten copies of a unit from 201 on, and a sample that has these changes.
+fn repeat_description(seed: Int, gc_content: F64, unit: Str, changes: Str) -> Text {
+  """
+    \{"seed": {seed},
+     "reference": \{"length": 400, "gc_content": {gc_content},
+                   "repeats": [\{"at": [201], {unit}, "copies": 10}]},
+     "samples": [\{"name": "patient", "changes": [{changes}]}]}
+    """
+}
+
+fn written_reference() -> Text {
+  fasta = read_file("out/reference.fa") else panic("no reference")
+  fasta.lines()[1..].join("")
+}
+
+// In a run of one letter, the deletion would slide onto the substitution.
+const substitution_and_deletion =
+  `{"type": "substitution", "at": 205}, {"type": "deletion", "at": 215, "length": 1}`
+
+test "a random unit of two letters isn't one letter twice" with scenarios {
+  with_description(
+    repeat_description(5, 0.5, `"unit_length": 2`, substitution_and_deletion),
+    () => {
+      expect run_command("in out") == CommandResult {}
+      reference = written_reference()
+      expect reference[200] != reference[201]
+        and reference[200..220] == reference[200..202].repeat(10)
+    },
+  )
+}
+
+test "a random unit of four letters isn't two letters twice" with scenarios {
+  changes = `{"type": "substitution", "at": 205}, {"type": "deletion", "at": 235, "length": 2}`
+  with_description(repeat_description(28, 0.5, `"unit_length": 4`, changes), () => {
+    expect run_command("in out") == CommandResult {}
+    reference = written_reference()
+    expect reference[200..202] != reference[202..204]
+  })
+}
+
+test "at a gc_content of 0 or 1, a unit of two letters is its own reverse complement"
+    with scenarios {
+  (seed, gc_content) = each((5, 0.0), (6, 1.0))
+  inversion = `{"type": "inversion", "at": 201, "length": 2}`
+  with_description(
+    "",
+    () => expect_refusal(
+      repeat_description(seed, gc_content, `"unit_length": 2`, inversion),
+      "sample patient: the inversion at 201-202 changes nothing, since the reference already reads that way",
+    ),
+  )
+}
+
+test "a unit that's spelled out is used as given" with scenarios {
+  with_description(
+    "",
+    () => expect_refusal(
+      repeat_description(5, 0.5, `"unit": "GG"`, substitution_and_deletion),
+      "sample patient: the deletion at 215 (which slides left in a repeat, and so takes up the bases at 200-215) overlaps the substitution at 205",
+    ),
+  )
+}
