@@ -45,6 +45,13 @@ spec fn holds_copies(bases: [Base], stretch: Stretch, unit: [Base]) -> Bool {
     }
 }
 
+// Whether the unit is a shorter one written several times, as GG and CTGCTG are, and CTGCT isn't.
+spec fn is_shorter_unit_repeated(unit: [Base]) -> Bool {
+  any shorter in 1..unit.size {
+    unit.size % shorter == 0 and every at in shorter..unit.size { unit[at] == unit[at - shorter] }
+  }
+}
+
 pub fn invent(seed: Int, reference: Reference) -> Genome {
   claim if succeeds {
     result.bases.size == reference.length and are_laid_out(reference, result.stretches)
@@ -55,6 +62,15 @@ pub fn invent(seed: Int, reference: Reference) -> Genome {
     every stretch in result.stretches {
       if unit_of(seed, reference.repeats[stretch.repeat], reference.gc_content) returns unit {
         holds_copies(result.bases, stretch, unit)
+      }
+    }
+  }
+
+  // Where the unit is random, the reference has the kind of repeat that was asked for.
+  claim if succeeds {
+    every stretch in result.stretches {
+      if reference.repeats[stretch.repeat].unit_length is some(length) {
+        not is_shorter_unit_repeated(result.bases[stretch.start..stretch.start + length])
       }
     }
   }

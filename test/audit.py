@@ -94,6 +94,8 @@ def check_reference(described):
     stretches = []
     for number, repeat in enumerate(described.get("repeats", []), 1):
         unit = repeat.get("unit") or reference[repeat["at"][0] - 1:][:repeat["unit_length"]]
+        if "unit_length" in repeat:
+            assert all(unit[:size] * (len(unit) // size) != unit for size in range(1, len(unit)))
         letters = unit.upper() * repeat.get("copies", 1)
         for at in repeat["at"]:
             assert reference.startswith(letters, at - 1)
