@@ -1,8 +1,7 @@
 # Notes
 
 ## Open questions about the spec
-- **May a random unit be a repeat itself?** It may, so a `unit_length` of 2 gives a run of one letter
-  for one seed in four.
+None.
 
 ## Rules that must always hold
 1. Applying the listed changes to the reference gives each sample exactly, and that is the sample
@@ -15,6 +14,7 @@
 7. I get a whole dataset or none, and none of my files is overwritten.
 8. A read's true alignment puts each of its bases, once, on the base of the reference that it came
    from, and leaves out only the inserted ones. Its gaps are where the VCF file has them.
+9. A repeat's random unit is never a shorter unit repeated.
 
 ## Other rules
 - A reversed section is also complemented, so `AAC` becomes `GTT`.
@@ -33,6 +33,8 @@
 - A substitution is one base. Neighboring ones are allowed, and are listed separately.
 - An inversion is listed over its whole described section, even if its outer bases come out the same.
 - At the very start of the reference, VCF lists an insertion or deletion with the base after it.
+- A random unit is drawn again only if it's a shorter unit repeated, and that changes no other base
+  of the reference.
 - A change's random bases depend on the seed and its position, so samples can share a change.
 - Editing, adding or moving a sample leaves the reference and the other samples as they were. A new
   error rate leaves the reads where they were.

@@ -43,7 +43,7 @@ This is examples/demo.json. Positions count the reference's bases from 1, whatev
 |-|-|
 | `seed` | Any whole number that fits in 64 signed bits. |
 | `reference` | Its `length`, and optionally its `name` (chr1), `gc_content` (0.5) and `repeats`. |
-| a repeat | A given `unit`, or a random one of `unit_length`, written `copies` times in a row (1) at each position in `at`. One copy of a given unit is a way to fix some bases. |
+| a repeat | A given `unit`, or a random one of `unit_length`, written `copies` times in a row (1) at each position in `at`. One copy of a given unit is a way to fix some bases. A random unit is never a shorter one repeated, such as GG or CACA, but a given one is used as it is. |
 | `reads` | Optional: their `length` (100), the `depth` (10), and the `error_rate` per base (0.01). Every base is in at least `depth` reads, and the mean is about 15% more in a long sample, but up to 100% more in one that's little longer than a read. |
 | `samples` | Each has a `name`, and optionally `changes`. |
 
@@ -98,7 +98,9 @@ reads and alignments in memory, except where a file is named.
   a split read is first. An aligned base differs from the reference only at a listed substitution or
   a listed error. That a read is split only at an inversion's ends is only tested.
 - **Repeats.** In an accepted reference, each repeat's unit is written `copies` times at each of its
-  positions, and no two repeats overlap. That no other repeats are refused is only tested.
+  positions, and no two repeats overlap. A random unit is never a shorter unit repeated: each is
+  checked, and drawn again until it isn't. That the drawing ends, that a unit is otherwise left
+  alone, and that no other repeats are refused, are only tested.
 - **Files.** The code that writes the reference is given the described one, and each sample is built
   on it. The code that writes a sample's files is given that sample, its changes and its reads.
   After its title, a FASTA file's text is just its sequence's letters and line ends. The program

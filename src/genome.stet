@@ -129,8 +129,24 @@ fn unit_length(repeat: Repeat) -> Int {
 fn unit_of(seed: Int, repeat: Repeat, gc_content: F64) -> List<Base> {
   claim result.size == unit_size(repeat)
   claim if repeat.unit is some(letters) { dna.spells(letters, result) }
+  claim if repeat.unit is none { not is_shorter_unit_repeated(result) }
 
   if repeat.unit is some(letters) { return description.to_bases(letters) }
   var rng = seeds.generator(seed, "repeat {repeat.at[0]}")
-  dna.random_bases(edit rng, unit_length(repeat), gc_content)
+
+  // At any gc_content, no letter is likelier than one in two, so at least half the draws will do.
+  loop {
+    unit = dna.random_bases(edit rng, unit_length(repeat), gc_content)
+    if not has_shorter_unit(unit) { return unit }
+  }
+}
+
+fn has_shorter_unit(unit: [Base]) -> Bool {
+  claim result == is_shorter_unit_repeated(unit)
+
+  for shorter in 1..=unit.size / 2 {
+    if unit.size % shorter == 0 and unit[shorter..] == unit[..unit.size - shorter] { return true }
+  }
+
+  false
 }

@@ -178,24 +178,20 @@ fn written_reference() -> Text {
 const substitution_and_deletion =
   `{"type": "substitution", "at": 205}, {"type": "deletion", "at": 215, "length": 1}`
 
+// People keep descriptions in place of datasets, so a unit that's drawn again has to stay as it is.
 test "a random unit of two letters isn't one letter twice" with scenarios {
-  with_description(
-    repeat_description(5, 0.5, `"unit_length": 2`, substitution_and_deletion),
-    () => {
-      expect run_command("in out") == CommandResult {}
-      reference = written_reference()
-      expect reference[200] != reference[201]
-        and reference[200..220] == reference[200..202].repeat(10)
-    },
-  )
+  source = repeat_description(5, 0.5, `"unit_length": 2`, substitution_and_deletion)
+  with_description(source, () => {
+    expect run_command("in out") == CommandResult {}
+    expect written_reference()[200..220] == "TG".repeat(10)
+  })
 }
 
 test "a random unit of four letters isn't two letters twice" with scenarios {
   changes = `{"type": "substitution", "at": 205}, {"type": "deletion", "at": 235, "length": 2}`
   with_description(repeat_description(28, 0.5, `"unit_length": 4`, changes), () => {
     expect run_command("in out") == CommandResult {}
-    reference = written_reference()
-    expect reference[200..202] != reference[202..204]
+    expect written_reference()[200..240] == "TGAC".repeat(10)
   })
 }
 
