@@ -217,3 +217,32 @@ test "a unit that's spelled out is used as given" with scenarios {
     ),
   )
 }
+
+fn over_the_limit(name: Str, length: Int, depth: Int) -> Text {
+  "sample {name}: its length of {length} times the depth of {depth} is over the limit of 1000000000"
+}
+
+test "a slip in the depth is refused" with scenarios {
+  source = """
+    \{"seed": 1, "reference": \{"length": 2000}, "reads": \{"depth": 30000000},
+     "samples": [\{"name": "patient"}]}
+    """
+  with_description("", () => expect_refusal(source, over_the_limit("patient", 2000, 30_000_000)))
+}
+
+test "a sample one base over the limit is refused, before one at the limit is made" with scenarios {
+  source = """
+    \{"seed": 1, "reference": \{"length": 1000}, "reads": \{"depth": 1000000}, "samples": [
+      \{"name": "control"},
+      \{"name": "longer", "changes": [\{"type": "insertion", "after": 500, "bases": "A"}]}]}
+    """
+  with_description("", () => expect_refusal(source, over_the_limit("longer", 1001, 1_000_000)))
+}
+
+test "a slip in an insertion's length is refused" with scenarios {
+  source = """
+    \{"seed": 1, "reference": \{"length": 1000}, "samples": [
+      \{"name": "expanded", "changes": [\{"type": "insertion", "after": 500, "length": 2000000000}]}]}
+    """
+  with_description("", () => expect_refusal(source, over_the_limit("expanded", 2_000_001_000, 10)))
+}
