@@ -36,6 +36,9 @@ claim before file_trees.save_tree_with(_, options, _) {
   not options.replace_target and options.durable and not file_trees.save_tree_with called
 }
 
+// No sample, as it really came out, is read to a depth that's over the limit.
+claim before reads.cut(_, _, sample, sequencing) { sample.size * sequencing.depth <= 1_000_000_000 }
+
 // The folder appears whole or not at all, and never replaces one that has anything in it.
 fn save_dataset(out: Path, wanted: Description) uses files, unix.Process.user {
   // With no clock, no Random and no file to read, each run of a description gives the same files.
