@@ -15,6 +15,10 @@ None.
 8. A read's true alignment puts each of its bases, once, on the base of the reference that it came
    from, and leaves out only the inserted ones. Its gaps are where the VCF file has them.
 9. A repeat's random unit is never a shorter unit repeated.
+10. A description is refused, and leaves nothing behind, if any sample's length after its changes,
+    times the depth, is more than 1,000,000,000.
+11. A description that's within that limit, and whose random units obeyed rule 9 at the first draw,
+    gives the same files as it always has, byte for byte.
 
 ## Other rules
 - A reversed section is also complemented, so `AAC` becomes `GTT`.
@@ -25,6 +29,8 @@ None.
 - A change that changes nothing is refused: a substitution by the same base, or an inversion of a
   section that's its own reverse complement.
 - A sample that's shorter than a read is refused, and so are reads of one base, which can't overlap.
+- The limit of rule 10 is checked before the repeats, the changes and OUT, so it's the refusal that
+  I see first. A sample's deletions count for the whole reference at most.
 - Repeats that overlap are refused, as are repeats and changes that run past the reference's end.
 - An unknown field in the description is refused, so that a misspelling doesn't go unnoticed.
 - A name is 1 to 200 letters, digits, dots, dashes or underscores, and begins with a letter or digit.

@@ -72,9 +72,15 @@ they give.
 | `answers/NAME.sam` | Each read's true alignment **to the reference**. |
 | `answers/repeats.bed` | Where the repeats were written, counting from 0 as BED does. |
 
-A sample's reads are kept in memory. Five million bases at a depth of 30 take about 5 seconds and
-350 MB. A description that needs more memory than you have isn't refused, and runs until that's
-used up.
+## The limit
+Each sample's length, after its changes, times `depth` may be at most 1,000,000,000. A description
+that's over this limit is refused at once, with the name of the first such sample, and nothing is
+written.
+
+The limit catches slips, and doesn't promise that the memory will suffice. A sample's reads are kept
+in memory, and five million bases at a depth of 30 take about 5 seconds and 350 MB. Short reads or
+many errors take much more. A description that's within the limit, but needs more memory than you
+have, runs until that's used up.
 
 ## What's proved and what's tested
 The proofs start from the description once it has been read. They end at the sequences, changes,
@@ -91,6 +97,10 @@ reads and alignments in memory, except where a file is named.
 - **Refusals.** A sample is refused if two of its changes take up the same base, if a change runs
   past the end, changes nothing or deletes the whole reference, or if it's shorter than a read.
   Building it and cutting it into reads refuse nothing else.
+- **The limit.** If a sample's length times the depth is over the limit, the description is refused
+  before any base is made or anything is written. The length that's checked is the one that the
+  sample would really have. The check refuses nothing else, except perhaps a sample that deletes
+  more bases than the reference has. Its message and exit code are only tested.
 - **Reads.** Every read matches its origin apart from its listed errors, and every listed error is
   real. Every two neighboring bases of a sample are together in at least `depth` reads.
 - **Alignments.** Each base of a read is aligned once, to the base of the reference that it came

@@ -39,8 +39,14 @@ claim before file_trees.save_tree_with(_, options, _) {
 // No sample, as it really came out, is read to a depth that's over the limit.
 claim before reads.cut(_, _, sample, sequencing) { sample.size * sequencing.depth <= 1_000_000_000 }
 
+// The limit is checked before any bases are made, and before the disk is touched.
+claim before genome.invent(_, _) { samples.refuse_oversized returned _ }
+claim before file_trees.save_tree_with(_, _, _) { samples.refuse_oversized returned _ }
+
 // The folder appears whole or not at all, and never replaces one that has anything in it.
 fn save_dataset(out: Path, wanted: Description) uses files, unix.Process.user {
+  proved require every sample in wanted.samples { samples.is_within_limit(wanted, sample) }
+
   // With no clock, no Random and no file to read, each run of a description gives the same files.
   claim never uses files except [file_trees.save_tree_with, TreeWriter.add_file]
 
@@ -165,6 +171,7 @@ fn main() -> u8 {
   source = io.read(options.description.path()) catch e { return report(unreadable, "{e}") }
   {
     wanted = description.parse(source)
+    samples.refuse_oversized(wanted)
     refuse_working_folder(options.out.path())
     save_dataset(options.out.path(), wanted)
   } catch e {

@@ -1,5 +1,5 @@
 // Builds a sample from its description, or explains why that can't be done.
-import ./description { Insertion, Refusal, Sample, Sequencing, Substitution }
+import ./description { Description, Insertion, Refusal, Sample, Sequencing, Substitution }
 import ./dna { Base }
 import ./genome { Genome }
 import ./reads { Read }
@@ -65,10 +65,68 @@ pub spec fn is_as_described(reference: [Base], sample: Sample, planted: Planted)
     }
 }
 
+// A sample's length times the depth may be this much, and no more.
+const max_length_times_depth = 1_000_000_000
+
+// How long a sample comes out, if it can be built at all.
+spec fn built_length(reference_length: Int, changes: [description.Change]) -> Int {
+  reference_length - changes.sum(deleted_length) + changes.sum(inserted_length)
+}
+
+pub spec fn is_within_limit(wanted: Description, sample: Sample) -> Bool {
+  built_length(wanted.reference.length, sample.changes) * wanted.reads.depth <= 1_000_000_000
+}
+
+// Refuses the first sample that's over the limit. It makes no bases, so it's quick for any size.
+pub fn refuse_oversized(wanted: Description) {
+  claim if succeeds {
+    every sample in wanted.samples { is_within_limit(wanted, sample) }
+  }
+
+  claim if fails {
+    any sample in wanted.samples {
+      not is_within_limit(wanted, sample)
+        or sample.changes.sum(deleted_length) > wanted.reference.length
+    }
+  }
+
+  depth = wanted.reads.depth
+  for sample in wanted.samples {
+    length = length_after_changes(wanted.reference.length, sample.changes)
+
+    // The product itself might not fit in an Int.
+    if length > max_length_times_depth / depth {
+      product = "its length of {length} times the depth of {depth}"
+      fail Refusal {
+        message: "sample {sample.name}: {product} is over the limit of {max_length_times_depth}",
+      }
+    }
+  }
+}
+
+// The changes haven't been checked yet. Deletions take away the whole reference at most, so that
+// an impossible one can't hide a huge insertion, whose bases would be made before it was refused.
+fn length_after_changes(reference_length: Size, changes: [description.Change]) -> Int {
+  max(reference_length - changes.sum(deleted_length), 0) + changes.sum(inserted_length)
+}
+
+fn deleted_length(wanted: description.Change) -> Size {
+  if wanted is :deletion(section) { section.length } else { 0 }
+}
+
+fn inserted_length(wanted: description.Change) -> Size {
+  :insertion(insertion) = wanted else return 0
+  insertion.bases?.size else insertion.length else panic("it has one or the other")
+}
+
 pub fn build(seed: Int, reference: Genome, sample: Sample) -> Planted {
   claim if succeeds { is_as_described(reference.bases, sample, result) }
   claim if succeeds {
     every wanted in sample.changes { is_possible(reference.bases, wanted) }
+  }
+
+  claim if succeeds {
+    result.bases.size == built_length(reference.bases.size, sample.changes)
   }
 
   // If each change is possible by itself, then only an overlap is refused.
@@ -76,8 +134,22 @@ pub fn build(seed: Int, reference: Genome, sample: Sample) -> Planted {
     fails == variants.has_overlap(reference.bases, changes)
   }
 
-  variants.plant(reference.bases, resolve_all(seed, reference, sample)) catch Overlap(overlap) {
+  resolved = resolve_all(seed, reference, sample)
+  proof lengths_are_as_wanted(reference.bases, sample.changes, resolved)
+  variants.plant(reference.bases, resolved) catch Overlap(overlap) {
     fail Refusal { message: "sample {sample.name}: {explain(overlap)}" }
+  }
+}
+
+proof fn lengths_are_as_wanted(reference: [Base], wanted: [description.Change], changes: [Change]) {
+  require changes.size == wanted.size
+  require every i, change in changes { is_as_wanted(reference, wanted[i], change) }
+  claim changes.sum(change => change.splice.bases.size)
+      - changes.sum(change => change.splice.end - change.splice.start)
+    == wanted.sum(inserted_length) - wanted.sum(deleted_length)
+
+  if not changes.is_empty() {
+    lengths_are_as_wanted(reference, wanted[..wanted.size - 1], changes[..changes.size - 1])
   }
 }
 

@@ -88,3 +88,17 @@ pub proof fn rest_is_copied(reference: [Base], splices: [Splice], from: Int, to:
   require 0 <= from <= to <= reference.size, every splice in splices { splice.end <= from }
   claim applied(reference, splices, to) == applied(reference, splices, from) + reference[from..to]
 }
+
+// Splices that are in order remove no base twice, so their sizes just add up.
+pub proof fn sizes_add_up(reference: [Base], splices: [Splice], end: Int) {
+  require 0 <= end <= reference.size, are_in_order(splices, end)
+
+  spec removed = splices.sum(splice => splice.end - splice.start)
+  claim removed <= end
+  claim applied(reference, splices, end).size
+    == end - removed + splices.sum(splice => splice.bases.size)
+
+  if splices.last() is some(last) {
+    sizes_add_up(reference, splices[..splices.size - 1], last.start)
+  }
+}

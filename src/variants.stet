@@ -217,6 +217,11 @@ pub fn plant(reference: [Base], changes: [Change]) -> Planted {
 
   claim if succeeds { has_true_answers(reference, result) }
 
+  // The sample's length follows from the sizes of the changes.
+  spec removed = changes.sum(change => change.splice.end - change.splice.start)
+  spec added = changes.sum(change => change.splice.bases.size)
+  claim if succeeds { result.bases.size == reference.size - removed + added }
+
   var variants = changes.map(change => Variant.of(reference, change))
   prove every j in 0..changes.size {
     every i in 0..j {
@@ -229,6 +234,7 @@ pub fn plant(reference: [Base], changes: [Change]) -> Planted {
   arrange(edit variants)
   proof records_give_the_same(reference, variants, reference.size)
   proof anchors_change_nothing(reference, variants, reference.size)
+  proof splices.sizes_add_up(reference, as_described(variants), reference.size)
   Planted { bases: splices.apply(reference, variants.map(variant => variant.record)), variants }
 }
 

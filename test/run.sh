@@ -38,6 +38,13 @@ for out in "$PWD/here" .; do
     diff - actual
 done
 
+# A description that's over the limit is refused before its reference is made, and leaves nothing.
+mkdir parent
+echo '{"seed": 1, "reference": {"length": 2147483647}, "samples": [{"name": "s"}]}' > huge.json
+expect_exit 1 huge.json parent/out
+grep -q 'sample s: .* over the limit' stderr
+test -z "$(ls -A parent)"
+
 expect_exit 2 missing.json out
 expect_exit 2 small.json
 expect_exit 0 --help
