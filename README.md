@@ -78,9 +78,10 @@ that's over this limit is refused at once, with the name of the first such sampl
 written.
 
 The limit catches slips, and doesn't promise that the memory will suffice. A sample's reads are kept
-in memory, and five million bases at a depth of 30 take about 5 seconds and 350 MB. Short reads or
-many errors take much more. A description that's within the limit, but needs more memory than you
-have, runs until that's used up.
+in memory, and five million bases at a depth of 30 take about 5 seconds and 350 MB. At the limit,
+reads of 100 take about 2.6 GB of memory and 6 GB of disk, and shorter reads or more errors take
+more. A description that's within the limit, but needs more memory than you have, runs until that's
+used up.
 
 ## What's proved and what's tested
 The proofs start from the description once it has been read. They end at the sequences, changes,
@@ -131,4 +132,5 @@ shape of its kind. The proofs don't rule out a panic, or running out of memory.
 
 test/audit.py checks every file that the built program writes against a separate, plain model. It
 tries 600 crowded descriptions of one sample, 400 of several samples with bases left to chance, and
-one of 200,000 bases. The files haven't been tried with samtools or bcftools.
+one of 200,000 bases. test/limit.sh makes a dataset that's exactly at the limit, if there's 6 GB of
+free disk. The files haven't been tried with samtools or bcftools.
