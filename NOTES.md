@@ -18,7 +18,12 @@ None.
 10. A description is refused, and leaves nothing behind, if any sample's length after its changes,
     times the depth, is more than 1,000,000,000.
 11. A description that's within that limit, and whose random units obeyed rule 9 at the first draw,
-    gives the same files as it always has, byte for byte.
+    gives the same files as it always has, byte for byte. So one without `fragments` gives the same
+    files as it did before there were pairs.
+12. Mates are the two ends of one fragment, whose length is within three `sd` of the mean. The left
+    end is read on the + strand and the right end on the - strand, and each obeys rule 2.
+13. With `fragments`, every two neighboring bases are together in a read of at least `depth`
+    different pairs. A fragment's unread middle counts for nothing, and overlapping mates count once.
 
 ## Other rules
 - A reversed section is also complemented, so `AAC` becomes `GTT`.
@@ -29,6 +34,8 @@ None.
 - A change that changes nothing is refused: a substitution by the same base, or an inversion of a
   section that's its own reverse complement.
 - A sample that's shorter than a read is refused, and so are reads of one base, which can't overlap.
+- A sample that's too short for its fragments is refused when its turn comes, after its changes have
+  been checked. Fragments that could be shorter than a read are refused even if there are no samples.
 - The limit of rule 10 is checked before the repeats, the changes and OUT, so it's the refusal that
   I see first. A sample's deletions count for the whole reference at most.
 - Repeats that overlap are refused, as are repeats and changes that run past the reference's end.
@@ -45,15 +52,19 @@ None.
 - Editing, adding or moving a sample leaves the reference and the other samples as they were. A new
   error rate leaves the reads where they were.
 - Each end of a sample has `depth` reads that reach it exactly, which may look like duplicates. About
-  a read's length in from each end, the depth peaks at twice that.
+  a read's length in from each end, the depth peaks at twice that. README.md says how pairs differ.
+- Two pairs are different if they have different names, even if their fragments lie at the same place.
+- The bell curve is cut off at three `sd`, so the lengths' own deviation is about 1% less than `sd`.
 - A read's errors are only wrong letters. No read gains or loses a base.
-- There is one chromosome, a sample has one copy of it, and reads are single.
+- There is one chromosome, and a sample has one copy of it.
 - Every base has the same quality, which is the error rate's Phred score, up to 40.
 - The SAM file says where a read came from, even if it fits as well elsewhere in a repeat. It's in
   the same order as the reads.
 - In it, a read that crosses an inversion's end is split, and its longest part is the primary one.
   Inserted bases at a read's end are soft-clipped, and a read that's all inserted is unmapped, even
   if it's from a repeat's added copies.
+- If a read's mate is unmapped, PNEXT on all its records is its own primary record's POS, since
+  that's where the mate is put. An unmapped mate has a MAPQ of 0, no CIGAR, and its bases as read.
 - The working folder is refused as OUT, since the files could only appear there one at a time.
 - The folder that holds OUT has to exist. An empty OUT keeps its permissions, but gets the group
   that a new folder would.
