@@ -53,6 +53,15 @@ pub data Sequencing { length: ReadLength = 100, depth: Count = 10, error_rate: F
 // Reads of one base couldn't overlap.
 pub type ReadLength = Int where 2 <= it <= max_position
 
+// The lengths of the fragments whose two ends are read.
+pub data Fragments { mean: Count, sd: Deviation }
+
+pub type Deviation = Int where 0 <= it <= max_position
+
+pub fn Fragments.shortest(self) -> Int { @mean - 3 * @sd }
+
+pub fn Fragments.longest(self) -> Int { @mean + 3 * @sd }
+
 pub data Sample { name: Name, changes: List<Change> = [] }
 
 pub type Change =
