@@ -126,7 +126,7 @@ fn tile(
   }
 }
 
-fn sequence(
+pub fn sequence(
   edit rng: random.Rng,
   sample: [Base],
   start: Size,
