@@ -235,6 +235,12 @@ fn run_in(block: Block, read: Read) -> Run {
 // Counts from 1, as SAM does.
 pub fn Alignment.position(self) -> Int { @runs[0].reference_start + 1 }
 
+// The position of the last base that's aligned.
+pub fn Alignment.last_position(self) -> Int {
+  last = @runs[@runs.size - 1]
+  last.reference_start + last.size
+}
+
 // Returns how many bases are inserted and how many are deleted just before a run.
 fn Alignment.gap_before(self, index: Int) -> (Int, Int) {
   if index == 0 { return (0, 0) }

@@ -1,7 +1,10 @@
 // Writes the true alignments as SAM, so that they can be compared with an aligner's.
 import ./alignments { Alignment, Layout }
+import ./description { Fragments }
 import ./dna
 import ./genome { Genome }
+import ./mates { Pairing, Primary }
+import ./pairs { Pair }
 import ./reads { Read }
 import ./sources
 import ./variants { Variant }
@@ -36,19 +39,40 @@ pub fn Writer.header(self) -> Text {
     """
 }
 
-// Returns a line for each of the read's alignments, or one that says it has none.
 pub fn Writer.records(self, name: Str, read: Read) -> Text {
-  found = @layout.align(read)
+  @lines(name, read, @layout.align(read), Pairing {})
+}
+
+pub fn Writer.pair_records(self, name: Str, pair: Pair, lengths: Fragments) -> Text {
+  first = @layout.align(pair.first)
+  second = @layout.align(pair.second)
+  of_first = mates.pairing(:first, primary(first), primary(second), lengths)
+  of_second = mates.pairing(:second, primary(second), primary(first), lengths)
+  @lines(name, pair.first, first, of_first) + @lines(name, pair.second, second, of_second)
+}
+
+fn primary(found: [Alignment]) -> Primary? {
+  longest = try found.first()
+  Primary { strand: longest.strand, left: longest.position(), right: longest.last_position() }
+}
+
+// Returns a line for each of the read's alignments, or one that says it has none.
+fn Writer.lines(self, name: Str, read: Read, found: [Alignment], pairing: Pairing) -> Text {
   if found.is_empty() {
-    return "{name}\t{unmapped_flag}\t*\t0\t0\t*\t{@unpaired_read(read.bases)}\n"
+    place: Text = if pairing.mate_position is some(at) { "{@reference.name}\t{at}" } else { "*\t0" }
+    rest = @mate_and_read(pairing.mate_position, 0, read.bases)
+    return "{name}\t{pairing.flags + unmapped_flag}\t{place}\t0\t*\t{rest}\n"
   }
 
   var text = ""
   for index, alignment in found {
-    flags = (if alignment.strand is :backward { reverse_flag } else { 0 })
+    flags = pairing.flags
+      + (if alignment.strand is :backward { reverse_flag } else { 0 })
       + (if index > 0 { supplementary_flag } else { 0 })
     place = "{@reference.name}\t{alignment.position()}\t{mapping_quality}\t{alignment.cigar()}"
-    text.add("{name}\t{flags}\t{place}\t{@unpaired_read(alignment.bases)}")
+    template_length = if index > 0 { 0 } else { pairing.template_length }
+    rest = @mate_and_read(pairing.mate_position, template_length, alignment.bases)
+    text.add("{name}\t{flags}\t{place}\t{rest}")
     text.add("\tNM:i:{alignment.edit_distance(@reference.bases)}")
     if found.size > 1 { text.add("\tSA:Z:{@other_parts(found, index)}") }
     text.add("\n")
@@ -58,8 +82,14 @@ pub fn Writer.records(self, name: Str, read: Read) -> Text {
 }
 
 // The columns from RNEXT to QUAL, and the read group.
-fn Writer.unpaired_read(self, bases: [dna.Base]) -> Text {
-  "*\t0\t0\t{dna.text(bases)}\t{@qualities}\tRG:Z:{@sample_name}"
+fn Writer.mate_and_read(
+  self,
+  mate_position: Int?,
+  template_length: Int,
+  bases: [dna.Base],
+) -> Text {
+  mate_reference: Str = if mate_position is none { "*" } else { "=" }
+  "{mate_reference}\t{mate_position else 0}\t{template_length}\t{dna.text(bases)}\t{@qualities}\tRG:Z:{@sample_name}"
 }
 
 // Each part of a split read lists the others.
