@@ -47,8 +47,15 @@ pub data Repeat {
 
 pub type Positions = List<Position> where not it.is_empty(), "needs at least one position"
 
-// Every base of a sample is in at least `depth` reads.
-pub data Sequencing { length: ReadLength = 100, depth: Count = 10, error_rate: Fraction = 0.01 }
+// Every base of a sample is in at least `depth` reads, or with `fragments`, that many pairs.
+pub data Sequencing {
+  length: ReadLength = 100,
+  depth: Count = 10,
+  error_rate: Fraction = 0.01,
+  fragments: Fragments? = none,
+}
+  where not (fragments is some(lengths) and lengths.shortest() < length),
+    "needs fragments that are as long as a read, even at three sd below their mean"
 
 // Reads of one base couldn't overlap.
 pub type ReadLength = Int where 2 <= it <= max_position

@@ -40,6 +40,20 @@ test "reads that couldn't cover a sample are refused" {
   expect parse_with(each(`"reads": {"length": 1}`, `"reads": {"depth": 0}`)) fails Refusal { .. }
 }
 
+test "fragments need a whole mean and sd, and may be no shorter than a read" {
+  fields = each(
+    `"mean": 300`,
+    `"sd": 0`,
+    `"mean": 300.5, "sd": 0`,
+    `"mean": 300, "sd": 0.5`,
+    `"mean": 300, "sd": 0, "max": 400`,
+    `"mean": 99, "sd": 0`,
+    `"mean": 2147483647, "sd": 2147483647`,
+  )
+  expect parse_with(`"reads": {"fragments": {"mean": 100, "sd": 0}}`) succeeds
+  expect parse_with(`"reads": {"fragments": {` + fields + "}}") fails Refusal { .. }
+}
+
 test "a sample's name can't leave its folder or break a line of a file" {
   name = each("", "..", "a/b", "a b", `a\tb`, `a\n`, "-a", "a,b", "é", "a".repeat(201))
   expect parse_with("\"samples\": [\{\"name\": \"{"a".repeat(200)}\"}]") succeeds

@@ -5,9 +5,10 @@ import file_trees { TreeWriter }
 import io
 import system
 import unix
-import ./description { Description, Refusal, Sample }
+import ./description { Description, Fragments, Refusal, Sample }
 import ./formats
 import ./genome { Genome }
+import ./pairs { Pair }
 import ./reads { Read }
 import ./sam
 import ./samples
@@ -118,11 +119,27 @@ fn add_sample(edit tree: TreeWriter, wanted: Description, reference: Genome, sam
 
   name = sample.name
   planted = samples.build(wanted.seed, reference, sample)
-  sequenced = samples.sequence(wanted.seed, name, planted.bases, wanted.reads)
   add_file(edit tree, "answers/{name}.fa", formats.fasta(name, planted.bases))
   add_file(edit tree, "answers/{name}.vcf", formats.vcf(reference, name, planted.variants))
 
   qualities = formats.qualities(wanted.reads.length, wanted.reads.error_rate)
+  sam_file = sam.Writer(reference, name, planted.variants, qualities)
+  if wanted.reads.fragments is some(lengths) {
+    sequenced = samples.sequence_pairs(wanted.seed, name, planted.bases, wanted.reads, lengths)
+    add_paired_files(edit tree, name, sequenced, lengths, qualities, sam_file)
+  } else {
+    sequenced = samples.sequence(wanted.seed, name, planted.bases, wanted.reads)
+    add_unpaired_files(edit tree, name, sequenced, qualities, sam_file)
+  }
+}
+
+fn add_unpaired_files(
+  edit tree: TreeWriter,
+  name: Str,
+  sequenced: [Read],
+  qualities: Str,
+  sam_file: sam.Writer,
+) {
   add_reads(edit tree, "reads/{name}.fastq", "", sequenced, (index, read) => {
     formats.fastq_record(formats.read_name(name, index), read, qualities)
   })
@@ -131,9 +148,34 @@ fn add_sample(edit tree: TreeWriter, wanted: Description, reference: Genome, sam
     formats.origin_line(formats.read_name(name, index), read)
   })
 
-  sam_file = sam.Writer(reference, name, planted.variants, qualities)
   add_reads(edit tree, "answers/{name}.sam", sam_file.header(), sequenced, (index, read) => {
     sam_file.records(formats.read_name(name, index), read)
+  })
+}
+
+fn add_paired_files(
+  edit tree: TreeWriter,
+  name: Str,
+  sequenced: [Pair],
+  lengths: Fragments,
+  qualities: Str,
+  sam_file: sam.Writer,
+) {
+  add_pairs(edit tree, "reads/{name}_R1.fastq", "", sequenced, (index, pair) => {
+    formats.fastq_record(formats.read_name(name, index), pair.first, qualities)
+  })
+
+  add_pairs(edit tree, "reads/{name}_R2.fastq", "", sequenced, (index, pair) => {
+    formats.fastq_record(formats.read_name(name, index), pair.second, qualities)
+  })
+
+  header = formats.pair_origins_header
+  add_pairs(edit tree, "answers/{name}.tsv", header, sequenced, (index, pair) => {
+    formats.pair_origin_lines(formats.read_name(name, index), pair)
+  })
+
+  add_pairs(edit tree, "answers/{name}.sam", sam_file.header(), sequenced, (index, pair) => {
+    sam_file.pair_records(formats.read_name(name, index), pair, lengths)
   })
 }
 
@@ -148,6 +190,19 @@ fn add_reads(
   tree.add_file(name, add => {
     add(header)
     for index, read in sequenced { add(record(index, read)) }
+  })
+}
+
+fn add_pairs(
+  edit tree: TreeWriter,
+  name: Str,
+  header: Str,
+  sequenced: [Pair],
+  record: fn(Int, Pair) -> Text,
+) {
+  tree.add_file(name, add => {
+    add(header)
+    for index, pair in sequenced { add(record(index, pair)) }
   })
 }
 

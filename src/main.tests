@@ -246,3 +246,118 @@ test "a slip in an insertion's length is refused" with scenarios {
     """
   with_description("", () => expect_refusal(source, over_the_limit("expanded", 2_000_001_000, 10)))
 }
+
+const paired: Str = embed "../examples/paired.json"
+
+fn paired_files_of(folder: Str, sample: Str) -> List<Text> {
+  names = ["R1", "R2"].map(mate => "reads/{sample}_{mate}.fastq")
+    + ["tsv", "sam"].map(ending => "answers/{sample}.{ending}")
+  names.map(name => read_file("{folder}/{name}") else panic("{name} is missing"))
+}
+
+fn column(line: Str, index: Size) -> Str { line.split('\t').get(index) else panic("no column") }
+
+fn number_in(line: Str, index: Size) -> Int { column(line, index).to_int() else panic("no number") }
+
+test "each sample gets two FASTQ files, whose Nth reads are the ends of a fragment" with scenarios {
+  with_description(paired, () => {
+    expect run_command("in out") == CommandResult {}
+    for sample in ["control", "patient"] {
+      expect read_file("out/reads/{sample}.fastq") is none
+      files = paired_files_of("out", sample)
+      (firsts, seconds, origins) = (files[0].lines(), files[1].lines(), files[2].lines())
+      expect origins[0] == "read\tstart\tend\tstrand\terrors\tmate"
+      expect firsts.size == seconds.size and firsts.size == 2 * (origins.size - 1)
+      for i in 0..firsts.size / 4 {
+        name = "{sample}.{i + 1}"
+        mates = origins[2 * i + 1..2 * i + 3]
+        expect firsts[4 * i] == "@{name}" and seconds[4 * i] == "@{name}"
+        expect mates.map(line => "{column(line, 0)} {column(line, 5)}") == ["{name} 1", "{name} 2"]
+        expect 210 <= (number_in(mates[0], 1) - number_in(mates[1], 1)).abs() + 100 <= 390
+      }
+    }
+  })
+}
+
+// People keep descriptions in place of datasets, so a change to this line breaks their tests.
+test "the paired example gives the same dataset as it always has" with scenarios {
+  with_description(paired, () => {
+    expect run_command("in out") == CommandResult {}
+    expect codec.hex(sha256.sha256(paired_files_of("out", "patient").join("")))
+      == "2ee39f7dc3e0c87624c7dd029be5c0ef3a194b9aae4a96fc8561dd7d3b2851c5"
+  })
+}
+
+test "pairing changes only the reads, and one sample's pairs don't affect another's"
+    with scenarios {
+  with_description(demo, () => {
+    both_ends = demo.replace(`"depth": 10`, `"depth": 10, "fragments": {"mean": 300, "sd": 30}`)
+    write_file("both", both_ends)
+    write_file("edited", both_ends.replace(`{"name": "control"}`, `{"name": "a"}, {"name": "b"}`))
+    for command in ["in out", "both paired", "edited again"] {
+      expect run_command(command) == CommandResult {}
+    }
+
+    for name in [
+      "reference.fa", "answers/repeats.bed", "answers/patient.fa", "answers/patient.vcf",
+    ] {
+      expect read_file("paired/{name}") == (read_file("out/{name}") else panic("no {name}"))
+    }
+
+    expect paired_files_of("again", "patient") == paired_files_of("paired", "patient")
+    expect paired_files_of("again", "a")[0].replace("@a", "@b") != paired_files_of("again", "b")[0]
+  })
+}
+
+fn paired_description(
+  length: Int,
+  depth: Int,
+  mean: Int,
+  sd: Int,
+  samples: Str = `{"name": "patient"}`,
+) -> Text {
+  """
+    \{"seed": 7, "reference": \{"length": {length}},
+     "reads": \{"length": 100, "depth": {depth}, "fragments": \{"mean": {mean}, "sd": {sd}}},
+     "samples": [{samples}]}
+    """
+}
+
+test "large changes give split reads, unmapped mates and mates on one strand" with scenarios {
+  sample = """
+    \{"name": "patient", "changes": [\{"type": "insertion", "after": 2000, "length": 1000},
+                                    \{"type": "inversion", "at": 5001, "length": 800}]}
+    """
+  with_description(paired_description(8000, 10, 300, 30, sample), () => {
+    expect run_command("in out") == CommandResult {}
+    records = read_file("out/answers/patient.sam") else panic("no SAM")
+    flags = records.lines()[3..].map(line => number_in(line, 1))
+    expect flags.any(flag => flag >= 2048)
+
+    // The pairs are proper, unmapped, half unmapped, both forward and both reverse.
+    for flag in [99, 147, 77, 141, 73, 133, 65, 129, 113, 177] { expect flags.has(flag) }
+  })
+}
+
+test "a sample may be just twice the longest fragment, after its changes" with scenarios {
+  grown = `{"name": "grown", "changes": [{"type": "insertion", "after": 300, "length": 1}]}`
+  source = each(paired_description(320, 10, 130, 10), paired_description(599, 1, 300, 0, grown))
+  with_description(source, () => { expect run_command("in out") == CommandResult {} })
+}
+
+test "fragments that can't be made are refused, and the limit still holds" with scenarios {
+  trimmed = `{"name": "trimmed", "changes": [{"type": "deletion", "at": 400, "length": 1}]}`
+  (source, message) = each(
+    (
+      paired_description(2000, 10, 129, 10),
+      "\"reads\": needs fragments that are as long as a read, even at three sd below their mean",
+    ),
+    (
+      paired_description(780, 10, 300, 30, `{"name": "control"}, ` + trimmed),
+      "sample trimmed: it has 779 bases, less than twice the longest fragment of 390",
+    ),
+    (paired_description(2000, 10, 300, -1), "\"reads.fragments.sd\": must be 0 to 2147483647"),
+    (paired_description(1001, 1_000_000, 300, 30), over_the_limit("patient", 1001, 1_000_000)),
+  )
+  with_description("", () => expect_refusal(source, message))
+}

@@ -1,7 +1,10 @@
 // Builds a sample from its description, or explains why that can't be done.
-import ./description { Description, Insertion, Refusal, Sample, Sequencing, Substitution }
+import ./description {
+  Description, Fragments, Insertion, Refusal, Sample, Sequencing, Substitution,
+}
 import ./dna { Base }
 import ./genome { Genome }
+import ./pairs { Pair }
 import ./reads { Read }
 import ./seeds
 import ./splices { Splice }
@@ -182,6 +185,25 @@ pub fn sequence(seed: Int, name: Str, bases: [Base], sequencing: Sequencing) -> 
   }
 
   reads.cut(seed, name, bases, sequencing)
+}
+
+pub fn sequence_pairs(
+  seed: Int,
+  name: Str,
+  bases: [Base],
+  sequencing: Sequencing,
+  lengths: Fragments,
+) -> List<Pair> {
+  require sequencing.fragments == lengths
+
+  if bases.size < 2 * lengths.longest() {
+    size = bases.size.with_noun("base", "bases")
+    fail Refusal {
+      message: "sample {name}: it has {size}, less than twice the longest fragment of {lengths.longest()}",
+    }
+  }
+
+  pairs.cut(seed, name, bases, sequencing, lengths)
 }
 
 table Problem     | text: Str {
