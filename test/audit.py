@@ -1,6 +1,7 @@
 #!/usr/bin/env python3
 """Runs the built program, and checks its files against the spec, using only what they say."""
 import collections
+import itertools
 import json
 import math
 import os
@@ -11,9 +12,14 @@ import shutil
 import subprocess
 
 OUT = pathlib.Path("out")
-SAMPLE_FILES = [
-    "reads/{}.fastq", "answers/{}.fa", "answers/{}.vcf", "answers/{}.tsv", "answers/{}.sam"
-]
+ANSWER_FILES = ["answers/{}.fa", "answers/{}.vcf", "answers/{}.tsv", "answers/{}.sam"]
+SINGLE_FLAGS = 4 | 16 | 2048  # Unmapped, reverse and supplementary.
+
+
+def fastq_files(settings):
+    if "fragments" in settings:
+        return ["reads/{}_R1.fastq", "reads/{}_R2.fastq"]
+    return ["reads/{}.fastq"]
 
 
 def generate(description):
@@ -72,7 +78,7 @@ def expected_record(reference, change):
             return left - 1, right, reference[left - 1] + new
 
 
-def expected_refusal(reference, changes, read_length):
+def expected_refusal(reference, changes, settings):
     splices = [as_splice(reference, change) for change in changes]
     if any(reference[start:end] == bases for start, end, bases in splices):
         return "changes nothing"
@@ -82,7 +88,10 @@ def expected_refusal(reference, changes, read_length):
         taken += range(record[0], max(record[1], end))
     if len(set(taken)) < len(taken):
         return "overlaps"
-    if len(applied(reference, splices)) < read_length:
+    size, fragments = len(applied(reference, splices)), settings.get("fragments")
+    if fragments and size < 2 * (fragments["mean"] + 3 * fragments["sd"]):
+        return "twice the longest fragment"
+    if size < settings["length"]:
         return "too few for a read"
 
 
@@ -185,35 +194,100 @@ def sa_entry(row):
     return f"{row[2]},{row[3]},{strand},{row[5]},{row[4]},{row[12].split(':')[2]};"
 
 
+def without_mate(row):
+    """Returns the SAM line as it would be for a single read."""
+    place = ["*", "0"] if row[5] == "*" else row[2:4]
+    return [row[0], str(int(row[1]) & SINGLE_FLAGS), *place, *row[4:6], "*", "0", "0", *row[9:]]
+
+
+def check_mate_columns(reference, mates, fragments):
+    """Checks what each of a pair's SAM lines says about the pair."""
+    primaries = [found[0] for found in mates]
+    is_mapped = [row[5] != "*" for row in primaries]
+    is_reversed = [bool(int(row[1]) & 16) for row in primaries]
+    positions = [int(row[3]) for row in primaries]
+    size, is_proper = 0, False
+    if all(is_mapped):
+        aligned = [at for row in primaries for at, _ in aligned_bases(reference, row).values()]
+        size = len(range(min(aligned), max(aligned) + 1))
+        is_proper = (
+            is_reversed[0] != is_reversed[1]
+            and positions[is_reversed.index(False)] <= positions[is_reversed.index(True)]
+            and abs(size - fragments["mean"]) <= 3 * fragments["sd"]
+        )
+    positive = min([0, 1], key=lambda mate: (positions[mate], is_reversed[mate], mate))
+    for own, other in [(0, 1), (1, 0)]:
+        flags = 1 + 2 * is_proper + 8 * (not is_mapped[other]) + 32 * is_reversed[other] + (64 << own)
+        for row in mates[own]:
+            length = 0 if int(row[1]) & 2048 else size if own == positive else -size
+            assert int(row[1]) & ~SINGLE_FLAGS == flags
+            assert row[6:9] == ["=" if any(is_mapped) else "*", str(positions[other]), str(length)]
+            if not is_mapped[own]:
+                assert row[2:4] == (primaries[other][2:4] if is_mapped[other] else ["*", "0"])
+
+
+def check_fragment(origins, fragments):
+    """Checks that two lines of the TSV are the ends of one fragment."""
+    assert [row[5:] for row in origins] == [["1"], ["2"]]
+    left, right = sorted(origins, key=lambda row: row[3])
+    assert (left[3], right[3]) == ("+", "-")
+    assert abs(int(right[2]) - int(left[1]) + 1 - fragments["mean"]) <= 3 * fragments["sd"]
+
+
+def check_origin(sample, read, row):
+    """Checks a read against its line of the TSV, and returns its start and end."""
+    _, first, last, strand, errors = row[:5]
+    start, end = int(first) - 1, int(last)
+    assert len(read) == end - start and 0 <= start and end <= len(sample)
+    origin = {"+": sample[start:end], "-": turned(sample[start:end])}[strand]
+    differences = [f"{i + 1}:{a}>{b}" for i, (a, b) in enumerate(zip(origin, read)) if a != b]
+    assert errors == (",".join(differences) or ".")
+    return start, end
+
+
 def check_sample(chromosome, reference, described, settings):
     name = described["name"]
     sample = fasta(f"answers/{name}.fa", name)
     records, sources = check_changes(chromosome, reference, sample, described)
-    fastq, origins = lines(f"reads/{name}.fastq"), rows(f"answers/{name}.tsv", "read\t")
+    fragments = settings.get("fragments")
+    fastqs = [lines(pattern.format(name)) for pattern in fastq_files(settings)]
+    header, *origins = rows(f"answers/{name}.tsv", "#")
+    assert header == ["read", "start", "end", "strand", "errors"] + (["mate"] if fragments else [])
+    assert all(len(row) == len(header) for row in origins)
     assert lines(f"answers/{name}.sam")[1:3] == [
         f"@SQ\tSN:{chromosome}\tLN:{len(reference)}", f"@RG\tID:{name}\tSM:{name}"
     ]
     score = round(-10 * math.log10(max(settings["error_rate"], 0.0001)))
     qualities = chr(33 + score) * settings["length"]
-    alignments = {}
-    for row in rows(f"answers/{name}.sam", "@"):
-        assert row[6:9] + row[10:12] == ["*", "0", "0", qualities, f"RG:Z:{name}"]
-        alignments.setdefault(row[0], []).append(row)
-    assert len(fastq) == 4 * len(origins) and list(alignments) == [row[0] for row in origins]
 
-    # How many reads have both a base and the next one.
+    # Every file has the same reads in the same order, and a pair has mate 1 first.
+    names = [f"{name}.{number + 1}" for number in range(len(fastqs[0]) // 4)]
+    sam = rows(f"answers/{name}.sam", "@")
+    alignments = [
+        list(found) for _, found in itertools.groupby(sam, lambda row: (row[0], int(row[1]) & 128))
+    ]
+    assert all(len(fastq) == 4 * len(names) for fastq in fastqs)
+    assert [row[0] for row in origins] == [read_name for read_name in names for _ in fastqs]
+    assert [row[0] for row in origins] == [found[0][0] for found in alignments]
+
+    # How many single reads, or how many pairs, have both a base and the next one in a read.
     depths = [0] * (len(sample) - 1)
-    for index, (read_name, first, last, strand, errors) in enumerate(origins):
-        title, read, *rest = fastq[4 * index:4 * index + 4]
-        assert (title, rest) == ("@" + read_name, ["+", qualities])
-        start, end = int(first) - 1, int(last)
-        assert len(read) == end - start == settings["length"] and 0 <= start and end <= len(sample)
-        origin = {"+": sample[start:end], "-": turned(sample[start:end])}[strand]
-        differences = [f"{i + 1}:{a}>{b}" for i, (a, b) in enumerate(zip(origin, read)) if a != b]
-        assert errors == (",".join(differences) or ".")
-        found = alignments[read_name]
-        check_alignments(chromosome, reference, found, read, sources[start:end], strand == "-")
-        for at in range(start, end - 1):
+    for index, read_name in enumerate(names):
+        own = slice(index * len(fastqs), (index + 1) * len(fastqs))
+        mates, spanned = alignments[own], set()
+        if fragments:
+            check_fragment(origins[own], fragments)
+            check_mate_columns(reference, mates, fragments)
+            mates = [[without_mate(row) for row in found] for found in mates]
+        for fastq, origin, found in zip(fastqs, origins[own], mates):
+            title, read, *rest = fastq[4 * index:4 * index + 4]
+            assert (title, len(read), rest) == ("@" + read_name, len(qualities), ["+", qualities])
+            start, end = check_origin(sample, read, origin)
+            for row in found:
+                assert row[6:9] + row[10:12] == ["*", "0", "0", qualities, f"RG:Z:{name}"]
+            check_alignments(chromosome, reference, found, read, sources[start:end], origin[3] == "-")
+            spanned.update(range(start, end - 1))
+        for at in spanned:
             depths[at] += 1
     assert min(depths) >= settings["depth"]
     return sample, records
@@ -223,7 +297,8 @@ def check_dataset(description):
     """Checks every file. Returns the reference, and each sample with its records."""
     samples, chromosome = description["samples"], description["reference"].get("name", "chr1")
     names = ["reference.fa", "answers/repeats.bed"] + [
-        pattern.format(sample["name"]) for sample in samples for pattern in SAMPLE_FILES
+        pattern.format(sample["name"])
+        for sample in samples for pattern in fastq_files(description["reads"]) + ANSWER_FILES
     ]
     assert {path for path in OUT.rglob("*") if path.is_file()} == {OUT / name for name in names}
     reference = check_reference(description["reference"])
@@ -247,7 +322,7 @@ def audit(description, reference, changes_by_sample):
     """Runs a description whose reference and changes' bases are known, and returns how it went."""
     result = generate(description)
     for sample, changes in zip(description["samples"], changes_by_sample):
-        refusal = expected_refusal(reference, changes, description["reads"]["length"])
+        refusal = expected_refusal(reference, changes, description["reads"])
         if refusal:
             assert result.returncode == 1 and not OUT.exists(), result
             assert f"sample {sample['name']}: " in result.stderr and refusal in result.stderr, result
@@ -271,6 +346,24 @@ def audit_small(seed):
         "seed": seed,
         "reference": {"length": len(reference), "repeats": [{"at": [1], "unit": reference}]},
         "reads": settings,
+        "samples": [{"name": "s", "changes": changes}],
+    }
+    return audit(description, reference, [changes])
+
+
+def audit_paired(seed):
+    """Tries pairs in a sample that's little longer than two fragments, and crowded with changes."""
+    rng = random.Random(seed)
+    length, sd = rng.randint(2, 8), rng.randint(0, 2)
+    mean = length + 3 * sd + rng.randint(0, 2 * length)
+    settings = {"length": length, "depth": rng.randint(1, 9), "error_rate": rng.choice([0, 0.1, 1])}
+    size = 2 * (mean + 3 * sd) + rng.choice([2, 2, 10, 30])
+    reference = "".join(rng.choices("ACGT", k=size))
+    changes = [random_change(rng, size) for _ in range(rng.randint(1, 5))]
+    description = {
+        "seed": seed,
+        "reference": {"length": size, "repeats": [{"at": [1], "unit": reference}]},
+        "reads": settings | {"fragments": {"mean": mean, "sd": sd}},
         "samples": [{"name": "s", "changes": changes}],
     }
     return audit(description, reference, [changes])
@@ -350,7 +443,7 @@ def audit_family(seed):
     return audit(description, reference, [[known[i] for i in pick] for pick in picks])
 
 
-def audit_large():
+def audit_large(**settings):
     """Tries a genome the size of a large virus's, with random bases in its changes."""
     kinds = [
         lambda at: {"type": "substitution", "at": at},
@@ -361,7 +454,7 @@ def audit_large():
     description = {
         "seed": -1,
         "reference": {"length": 200_000},
-        "reads": {"length": 150, "depth": 5, "error_rate": 0.01},
+        "reads": {"length": 150, "depth": 5, "error_rate": 0.01} | settings,
         "samples": [{"name": "s", "changes": [kinds[i % 4](500 * i) for i in range(1, 400)]}],
     }
     result = generate(description)
@@ -385,4 +478,7 @@ small = outcomes_of(audit_small, 600)
 assert small["made"] > 200 and small["overlaps"] > 100, small
 families = outcomes_of(audit_family, 400)
 assert families["made"] > 150 and families["overlaps"] > 50, families
+paired = outcomes_of(audit_paired, 800)
+assert paired["made"] > 300 and paired["twice the longest fragment"] > 10, paired
 audit_large()
+audit_large(fragments={"mean": 350, "sd": 50})
