@@ -1,9 +1,20 @@
 // Chooses where a sample's fragments lie, so that reading their two ends gives the depth.
 import random
 import ./description { Count, Fragments, ReadLength }
+import ./reads { spans }
 
 // Positions count the sample's bases from 0, and a fragment leaves out its `end`.
 pub data Fragment { start: Size, end: Size }
+
+// Whether the fragment is inside the sample, and of an allowed length.
+pub spec fn Fragment.fits(self, sample_size: Int, lengths: Fragments) -> Bool {
+  @end <= sample_size and lengths.shortest() <= @end - @start <= lengths.longest()
+}
+
+// Whether either of the fragment's reads has both the base `at` and the next one.
+pub spec fn Fragment.is_read_at(self, read_length: Int, at: Int) -> Bool {
+  spans(@start, read_length, at) or spans(@end - read_length, read_length, at)
+}
 
 // The fragments that have been chosen so far.
 type Placement {
@@ -16,6 +27,11 @@ type Placement {
   // For each base, how many fragments have both it and the next one in a read.
   depths: List<u32>,
 }
+  claim @read_length <= @lengths.shortest() and 2 * @lengths.longest() <= @sample_size
+  claim every fragment in @fragments { fragment.fits(@sample_size, @lengths) }
+  claim every at, depth in @depths {
+    depth == @fragments.count(fragment => fragment.is_read_at(@read_length, at))
+  }
 
 pub fn place(
   edit rng: random.Rng,
@@ -25,6 +41,10 @@ pub fn place(
   depth: Count,
 ) -> List<Fragment> {
   require read_length <= lengths.shortest(), 2 * lengths.longest() <= sample_size
+  claim every fragment in result { fragment.fits(sample_size, lengths) }
+  claim every at in 0..sample_size - 1 {
+    result.count(fragment => fragment.is_read_at(read_length, at)) >= depth
+  }
 
   depths = List.filled(sample_size - 1, u32(0))
   var placement = Placement { sample_size, read_length, lengths, depths }
@@ -47,7 +67,11 @@ pub fn place(
 
   // Wherever chance has left too few, more reads start a little way before.
   for at in 0..sample_size - 1 {
+    invariant every done in 0..at { placement.depths[done] >= depth }
+
     while placement.depths[at] < depth {
+      invariant every done in 0..at { placement.depths[done] >= depth }
+
       last = min(at, last_start)
       placement.add(edit rng, (at - read_length / 4).clamp(0, last), last)
     }
@@ -58,6 +82,10 @@ pub fn place(
 
 // Adds a fragment, one of whose reads starts from `first` to `last`.
 fn Placement.add(edit self, edit rng: random.Rng, first: Size, last: Size) {
+  require first <= last <= @sample_size - @read_length
+  claim @depths.size == (old @depths).size
+    and every at, depth in @depths { depth >= (old @depths)[at] }
+
   fragment = @choose(edit rng, first, last)
   @fragments.push(fragment)
   @taken.add(fragment)
@@ -71,6 +99,9 @@ fn Placement.add(edit self, edit rng: random.Rng, first: Size, last: Size) {
 // Pipelines discard duplicates, so this only gives one if every start would. The length is drawn
 // once and always kept, so that no length is favored for fitting better.
 fn Placement.choose(self, edit rng: random.Rng, first: Size, last: Size) -> Fragment {
+  require first <= last <= @sample_size - @read_length
+  claim result.fits(@sample_size, @lengths)
+
   length = random_length(edit rng, @lengths)
   drawn = rng.between(first, last)
   var start = drawn
@@ -90,6 +121,8 @@ fn Placement.fragment_at(self, read_start: Size, length: Size) -> Fragment {
 }
 
 fn random_length(edit rng: random.Rng, lengths: Fragments) -> Size {
+  claim lengths.shortest() <= result <= lengths.longest()
+
   loop {
     // Twelve even draws add up to a bell curve whose deviation is 1. `rng.normal` isn't used, since
     // its numbers may change with a new release of Stet, and people's datasets with them.

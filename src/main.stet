@@ -40,6 +40,10 @@ claim before file_trees.save_tree_with(_, options, _) {
 // No sample, as it really came out, is read to a depth that's over the limit.
 claim before reads.cut(_, _, sample, sequencing) { sample.size * sequencing.depth <= 1_000_000_000 }
 
+claim before pairs.cut(_, _, sample, sequencing, _) {
+  sample.size * sequencing.depth <= 1_000_000_000
+}
+
 // The limit is checked before any bases are made, and before the disk is touched.
 claim before genome.invent(_, _) { samples.refuse_oversized returned _ }
 claim before file_trees.save_tree_with(_, _, _) { samples.refuse_oversized returned _ }
@@ -112,10 +116,18 @@ fn add_sample(edit tree: TreeWriter, wanted: Description, reference: Genome, sam
 
   claim before add_reads(_, _, _, written, _) {
     last samples.build(_, _, _) returned built
+      and wanted.reads.fragments is none
       and reads.are_true_reads(built.bases, wanted.reads, written)
   }
 
+  claim before add_pairs(_, _, _, written, _) {
+    last samples.build(_, _, _) returned built
+      and wanted.reads.fragments is some(described)
+      and pairs.are_true_pairs(built.bases, wanted.reads, described, written)
+  }
+
   claim samples.build.calls.size <= 1 and samples.sequence.calls.size <= 1
+  claim samples.sequence_pairs.calls.size <= 1
 
   name = sample.name
   planted = samples.build(wanted.seed, reference, sample)

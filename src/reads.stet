@@ -61,7 +61,9 @@ pub spec fn matches_origin(sample: [Base], read: Read) -> Bool {
 }
 
 // Whether a read that starts there has both the base `at` and the next one.
-spec fn spans(start: Int, length: Int, at: Int) -> Bool { start <= at and at + 1 < start + length }
+pub spec fn spans(start: Int, length: Int, at: Int) -> Bool {
+  start <= at and at + 1 < start + length
+}
 
 // Whether each read matches its origin, and every two neighboring bases are together in enough.
 pub spec fn are_true_reads(sample: [Base], sequencing: Sequencing, reads: [Read]) -> Bool {

@@ -195,6 +195,8 @@ pub fn sequence_pairs(
   lengths: Fragments,
 ) -> List<Pair> {
   require sequencing.fragments == lengths
+  claim fails == (bases.size < 2 * (lengths.mean + 3 * lengths.sd))
+  claim if succeeds { pairs.are_true_pairs(bases, sequencing, lengths, result) }
 
   if bases.size < 2 * lengths.longest() {
     size = bases.size.with_noun("base", "bases")
