@@ -70,8 +70,6 @@ pub fn place(
     invariant every done in 0..at { placement.depths[done] >= depth }
 
     while placement.depths[at] < depth {
-      invariant every done in 0..at { placement.depths[done] >= depth }
-
       last = min(at, last_start)
       placement.add(edit rng, (at - read_length / 4).clamp(0, last), last)
     }

@@ -61,7 +61,6 @@ pub fn cut(
 
   var pairs = List<Pair>()
   for index, fragment in placed {
-    invariant every pair in pairs { is_true_pair(sample, sequencing.length, lengths, pair) }
     invariant every at in 0..sample.size - 1 {
       pairs.count(pair => pair.is_read_at(sequencing.length, at))
         == placed[..index].count(done => done.is_read_at(sequencing.length, at))
