@@ -7,9 +7,9 @@ const proper_flag = 2
 const mate_unmapped_flag = 8
 const mate_reverse_flag = 32
 
-pub table Mate | number: Int | flag: Int {
-  first        | 1           | 64
-  second       | 2           | 128
+pub table Mate | flag: Int {
+  first        | 64
+  second       | 128
 }
 
 // The leftmost and the rightmost base that a read's primary record aligns, counting from 1.
