@@ -22,3 +22,12 @@ END
 test "$(grep -vc '^#' out/answers/s.vcf)" = 30002
 test "$(tail -n 1 out/answers/s.vcf | cut -f 2,4)" = "$(printf '4000000\tG')"
 test "$(tail -n +2 out/answers/s.fa | tr -d '\n' | wc -c)" -eq 5010000
+
+# With pairs, it has the same answers, and 100,000 bases of insertion that no mate can be put in.
+sed 's/"depth": 3/&, "fragments": {"mean": 500, "sd": 100}/' large.json > paired.json
+"$PROGRAM" paired.json paired
+for name in reference.fa answers/repeats.bed answers/s.fa answers/s.vcf; do
+  cmp "out/$name" "paired/$name"
+done
+test "$(wc -l < paired/reads/s_R1.fastq)" -eq "$(wc -l < paired/reads/s_R2.fastq)"
+test "$(cut -f 2 paired/answers/s.sam | grep -cx 77)" -gt 1000
