@@ -44,7 +44,7 @@ This is examples/demo.json. Positions count the reference's bases from 1, whatev
 | `seed` | Any whole number that fits in 64 signed bits. |
 | `reference` | Its `length`, and optionally its `name` (chr1), `gc_content` (0.5) and `repeats`. |
 | a repeat | A given `unit`, or a random one of `unit_length`, written `copies` times in a row (1) at each position in `at`. One copy of a given unit is a way to fix some bases. A random unit is never a shorter one repeated, such as GG or CACA, but a given one is used as it is. |
-| `reads` | Optional: their `length` (100), the `depth` (10), and the `error_rate` per base (0.01). Every base is in at least `depth` reads, and the mean is about 15% more in a long sample, but up to 100% more in one that's little longer than a read. |
+| `reads` | Optional: their `length` (100), the `depth` (10), and the `error_rate` per base (0.01). Every base is in at least `depth` reads, and the mean is about 15% more in a long sample, but up to 100% more in one that's little longer than a read. With `fragments`, the reads are [paired](#paired-reads). |
 | `samples` | Each has a `name`, and optionally `changes`. |
 
 | A change's `type` | Its fields |
@@ -72,6 +72,60 @@ they give.
 | `answers/NAME.sam` | Each read's true alignment **to the reference**. |
 | `answers/repeats.bed` | Where the repeats were written, counting from 0 as BED does. |
 
+## Paired reads
+Give `reads` a `fragments`, and both ends of each fragment are read. This is examples/paired.json.
+
+```json
+{
+  "seed": 7,
+  "reference": {"length": 8000},
+  "reads": {"length": 100, "depth": 10, "fragments": {"mean": 300, "sd": 30}},
+  "samples": [
+    {"name": "control"},
+    {"name": "patient", "changes": [
+      {"type": "substitution", "at": 1200},
+      {"type": "deletion", "at": 3001, "length": 600}
+    ]}
+  ]
+}
+```
+
+    stet build
+    tmp/main examples/paired.json tmp/paired
+
+`mean` and `sd` are both required whole numbers, and `sd` may be 0. Fragments' lengths in the sample
+follow a bell curve, and are within three `sd` of the mean, so here they're 210 to 390. The shortest
+may not be shorter than a read, and each sample, after its changes, must be at least twice the
+longest.
+
+A fragment's left end is read on the + strand and its right end on the - strand, and either may be
+mate 1. Mates may overlap, and each has its own errors. Pairing doesn't change the reference, the
+samples' FASTA, the VCF or the BED.
+
+| File | With pairs |
+|-|-|
+| `reads/NAME_R1.fastq`, `reads/NAME_R2.fastq` | These replace `reads/NAME.fastq`. Their Nth reads are mates, both named `NAME.N`, and the pairs are in a random order. |
+| `answers/NAME.tsv` | A line for each read, in the same order with mate 1 first. A last column, `mate`, is 1 or 2. |
+| `answers/NAME.sam` | In that order too. Every record describes the other mate's primary record, and an unmapped read is put there. TLEN spans what the two primary records align, and is 0 on a supplementary record or if a mate is unmapped. |
+
+A pair is proper (flag 2) if its primary records are mapped on opposite strands, the forward one's
+POS is at most the reverse one's, and TLEN's size is within three `sd` of the mean. So the patient's
+pairs across the deletion aren't.
+
+**Depth.** Every two neighboring bases are together in a read of at least `depth` pairs. A
+fragment's unread middle counts for nothing, and overlapping mates count once. With reads of 50 or
+more, a depth of 10 or more and a sample at least twenty times `mean`, the mean depth is at most 1.5
+times `depth`, and it's about 1.25 times in this example.
+
+**Near the ends,** the depth never falls below `depth`, but it's uneven. Only a read that reaches a
+sample's end has the last two bases, so at least `depth` fragments start at its first base, and as
+many stop at its last. The depth peaks at two to three times `depth`, about a read's length in and
+again about a fragment's length in. The first bases are read only on the + strand and the last only
+on the - strand, unless a fragment is no longer than a read. Some of the fragments near an end are
+duplicates, and with an `sd` of 0 all those that reach it are, so a pipeline that discards them may
+see less than `depth` there. Further in, the fragments are scattered, and duplicates are rare unless
+the depth is so high that the places run out.
+
 ## The limit
 Each sample's length, after its changes, times `depth` may be at most 1,000,000,000. A description
 that's over this limit is refused at once, with the name of the first such sample, and nothing is
@@ -79,9 +133,9 @@ written.
 
 The limit catches slips, and doesn't promise that the memory will suffice. A sample's reads are kept
 in memory, and five million bases at a depth of 30 take about 5 seconds and 350 MB. At the limit,
-reads of 100 take about 2.6 GB of memory and 6 GB of disk, and shorter reads or more errors take
-more. A description that's within the limit, but needs more memory than you have, runs until that's
-used up.
+reads of 100 take about 2.6 GB of memory and 6 GB of disk, and shorter reads, more errors or a
+huge sample take more. Pairs take about the same, or up to twice as much if the mates overlap. A
+description that's within the limit, but needs more memory than you have, runs until that's used up.
 
 ## What's proved and what's tested
 The proofs start from the description once it has been read. They end at the sequences, changes,
@@ -97,13 +151,17 @@ reads and alignments in memory, except where a file is named.
   after it at the very start.
 - **Refusals.** A sample is refused if two of its changes take up the same base, if a change runs
   past the end, changes nothing or deletes the whole reference, or if it's shorter than a read.
-  Building it and cutting it into reads refuse nothing else.
+  With `fragments`, it's refused if it's shorter than twice the longest. Building it and cutting it
+  into reads or pairs refuse nothing else.
 - **The limit.** If a sample's length times the depth is over the limit, the description is refused
   before any base is made or anything is written. The length that's checked is the one that the
   sample would really have. The check refuses nothing else, except perhaps a sample that deletes
   more bases than the reference has. Its message and exit code are only tested.
 - **Reads.** Every read matches its origin apart from its listed errors, and every listed error is
   real. Every two neighboring bases of a sample are together in at least `depth` reads.
+- **Pairs.** Mates are the two ends of one fragment, the left on the + strand and the right on the -
+  strand, and its length is within three `sd` of the mean. Each matches its origin as a single read
+  does. Every two neighboring bases are together in a read of at least `depth` pairs.
 - **Alignments.** Each base of a read is aligned once, to the base of the reference that it came
   from, unless it was inserted. Gaps are where the listed changes have them, and the longest part of
   a split read is first. An aligned base differs from the reference only at a listed substitution or
@@ -113,24 +171,30 @@ reads and alignments in memory, except where a file is named.
   checked, and drawn again until it isn't. That the drawing ends, that a unit is otherwise left
   alone, and that no other repeats are refused, are only tested.
 - **Files.** The code that writes the reference is given the described one, and each sample is built
-  on it. The code that writes a sample's files is given that sample, its changes and its reads.
-  After its title, a FASTA file's text is just its sequence's letters and line ends. The program
-  changes the disk only by one call to the standard library, which it asks for a whole new folder
-  that replaces nothing but an empty one. Nothing that makes a dataset can use the clock, the
-  system's random numbers or another file.
+  on it. The code that writes a sample's files is given that sample, its changes and its reads,
+  which are pairs just when there are `fragments`. After its title, a FASTA file's text is just its
+  sequence's letters and line ends. The program changes the disk only by one call to the standard
+  library, which it asks for a whole new folder that replaces nothing but an empty one. Nothing that
+  makes a dataset can use the clock, the system's random numbers or another file.
 
-**Checked on every run:** the ranges and names in the description, and that each change has the
-shape of its kind. The proofs don't rule out a panic, or running out of memory.
+**Checked on every run:** the ranges and names in the description, that no fragment can be shorter
+than a read, and that each change has the shape of its kind. The proofs don't rule out a panic, or
+running out of memory.
 
 **Only tested**
 - Reading the JSON, and that every sample's files are written, under the right names.
 - The text of the VCF, FASTQ, TSV, SAM and BED files, including CIGARs, flags, and NM and SA tags.
+- All that a SAM record says about its pair, and which mate goes in which file.
+- The fragments' bell curve, scatter and order, their mean depth, and that placing them ends.
+- That a description without `fragments` gives the files that it always has, and that pairing leaves
+  the other files alone.
 - Which random bases are chosen, `gc_content`, the error rate and the qualities.
 - That a description repeats exactly, and that one sample doesn't affect another.
 - That a crash leaves a whole dataset or none, and that the working folder, or one with anything in
   it, is left alone.
 
 test/audit.py checks every file that the built program writes against a separate, plain model. It
-tries 600 crowded descriptions of one sample, 400 of several samples with bases left to chance, and
-one of 200,000 bases. test/limit.sh makes a dataset that's exactly at the limit, if there's 6 GB of
-free disk. The files haven't been tried with samtools or bcftools.
+tries 600 crowded descriptions of one sample, 400 of several samples with bases left to chance, 800
+with pairs, and one of 200,000 bases, both single and paired. test/limit.sh makes a dataset that's
+exactly at the limit, if there's 6 GB of free disk. The files haven't been tried with samtools or
+bcftools.
