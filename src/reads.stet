@@ -128,7 +128,8 @@ fn tile(
   }
 }
 
-pub fn sequence(
+// It's inline since its loop, which runs for every base, is shorter that way.
+pub inline fn sequence(
   edit rng: random.Rng,
   sample: [Base],
   start: Size,

@@ -88,8 +88,8 @@ fn Writer.mate_and_read(
   template_length: Int,
   bases: [dna.Base],
 ) -> Text {
-  mate_reference: Str = if mate_position is none { "*" } else { "=" }
-  "{mate_reference}\t{mate_position else 0}\t{template_length}\t{dna.text(bases)}\t{@qualities}\tRG:Z:{@sample_name}"
+  mate: Str = if mate_position is some(at) { "=\t{at}\t{template_length}" } else { "*\t0\t0" }
+  "{mate}\t{dna.text(bases)}\t{@qualities}\tRG:Z:{@sample_name}"
 }
 
 // Each part of a split read lists the others.
