@@ -1,7 +1,13 @@
 # Notes
 
 ## Open questions about the spec
-None.
+**May a random substitution fall on a base that an insertion or deletion takes up?** The ticket
+leaves out only the bases that the sample's changes substitute, delete or invert. But an insertion or
+deletion also takes up the base that VCF lists beside it, and the part of a repeat that it slides
+over. A substitution that I listed there myself would be refused as an overlap (rule 4), so drawing
+there would break that rule, or rule 14 for some seeds. Those bases are therefore never drawn, and
+don't count as room. This only affects a sample that has an insertion or a deletion. To allow them,
+we'd have to decide how the VCF file lists two changes that share a base.
 
 ## Rules that must always hold
 1. Applying the listed changes to the reference gives each sample exactly, and that is the sample
@@ -24,6 +30,10 @@ None.
     end is read on the + strand and the right end on the - strand, and each obeys rule 2.
 13. With `fragments`, every two neighboring bases are together in a read of at least `depth`
     different pairs. A fragment's unread middle counts for nothing, and overlapping mates count once.
+14. A sample gets exactly as many random substitutions as I asked for, each at a different position,
+    and still has each change that I described. Its files are those that I'd get by listing them.
+15. A description that asks for no random substitutions gives the same files as it did before there
+    were any, byte for byte.
 
 ## Other rules
 - A reversed section is also complemented, so `AAC` becomes `GTT`.
@@ -49,6 +59,11 @@ None.
 - A random unit is drawn again only if it's a shorter unit repeated, and that changes no other base
   of the reference.
 - A change's random bases depend on the seed and its position, so samples can share a change.
+- Random substitutions are drawn evenly from the bases that none of the sample's own changes takes
+  up. A sample with too few of those is refused when its turn comes, after its changes have been
+  checked and before its length is compared with a read's or a fragment's.
+- Their positions may all move if I change their number, the reference, or the sample's name or
+  changes. Two samples may draw the same position by chance, and then get the same base there.
 - Editing, adding or moving a sample leaves the reference and the other samples as they were. A new
   error rate leaves the reads where they were.
 - Each end of a sample has `depth` reads that reach it exactly, which may look like duplicates. About
