@@ -238,6 +238,16 @@ pub fn plant(reference: [Base], changes: [Change]) -> Planted {
   Planted { bases: splices.apply(reference, variants.map(variant => variant.record)), variants }
 }
 
+// Says of each base of the reference whether it's outside every span, and so can be substituted.
+pub fn free_bases(reference: [Base], planted: Planted) -> List<Bool> {
+  var is_free = List.filled(reference.size, true)
+  for variant in planted.variants {
+    for at in variant.span_start()..variant.span_end() { is_free[at] = false }
+  }
+
+  is_free
+}
+
 proof fn records_give_the_same(reference: [Base], variants: [Variant], end: Int) {
   require are_apart(variants), 0 <= end <= reference.size
   require every variant in variants {

@@ -59,3 +59,28 @@ test "at the very end, a record has the base before the change" {
   expect answers("ACGT", [change(:deletion, 1, 4)]) == "A 1:ACGT>A"
   expect answers("ACGT", [change(:insertion, 4, 4, "GG")]) == "ACGTGG 4:T>TGG"
 }
+
+test "a base is free just if a substitution there would be allowed" {
+  (changes, expected): (List<Change>, Str) = each(
+    ([], "........"),
+    ([change(:substitution, 0, 1, "A"), change(:inversion, 5, 8, "ATT")], "x....xxx"),
+    // An insertion or a deletion also takes up the base that's listed beside it.
+    ([change(:insertion, 8, 8, "G")], ".......x"),
+    ([change(:insertion, 0, 0, "T")], "x......."),
+    ([change(:deletion, 0, 1)], "xx......"),
+    // These slide left, so only the rest of the repeat is free.
+    ([change(:deletion, 4, 5)], ".xxxx..."),
+    ([change(:insertion, 6, 6, "A")], ".xxxxx.."),
+  )
+  reference = bases("GCAAAAAT")
+  is_free = free_bases(reference, plant(reference, changes))
+  expect is_free == expected.bytes.map(mark => mark == '.')
+  for at, free in is_free {
+    more = changes + [change(:substitution, at, at + 1, dna.text([reference[at].complement()]))]
+    if free {
+      expect plant(reference, more) succeeds
+    } else {
+      expect plant(reference, more) fails Overlap { .. }
+    }
+  }
+}
