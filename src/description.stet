@@ -69,7 +69,10 @@ pub fn Fragments.shortest(self) -> Int { @mean - 3 * @sd }
 
 pub fn Fragments.longest(self) -> Int { @mean + 3 * @sd }
 
-pub data Sample { name: Name, changes: List<Change> = [] }
+// It gets the random substitutions as well as its changes.
+pub data Sample { name: Name, changes: List<Change> = [], random_substitutions: Quantity = 0 }
+
+pub type Quantity = Int where 0 <= it <= max_position
 
 pub type Change =
   | substitution(Substitution)

@@ -11,7 +11,7 @@ test "what's left out has the default that README.md gives" {
     seed: 1,
     reference: Reference { name: "chr1", length: 9, gc_content: 0.5, repeats: [] },
     reads: Sequencing { length: 100, depth: 10, error_rate: 0.01 },
-    samples: [Sample { name: "s", changes: [] }],
+    samples: [Sample { name: "s", changes: [], random_substitutions: 0 }],
   }
 }
 
@@ -33,6 +33,14 @@ test "a change that's unclear or out of range is refused" {
   )
   expect parse_change(`{"type": "deletion", "at": 1, "length": 1}`) succeeds
   expect parse_change(change) fails Refusal { .. }
+}
+
+test "the number of random substitutions is a whole number from 0 to 2,147,483,647" {
+  start = `"samples": [{"name": "s", "random_substitutions": `
+  expect parse_with(start + each("0", "2147483647") + "}]") succeeds
+  expect parse_with(start + each("-1", "2147483648", "1.5", `"5"`, "null") + "}]") fails Refusal {
+    ..,
+  }
 }
 
 test "reads that couldn't cover a sample are refused" {

@@ -361,3 +361,97 @@ test "fragments that can't be made are refused, and the limit still holds" with 
   )
   with_description("", () => expect_refusal(source, message))
 }
+
+fn scattered_description(length: Int, samples: Str, sequencing: Str = "") -> Text {
+  """
+    \{"seed": 7, "reference": \{"length": {length}}, "reads": \{{sequencing}}, "samples": [{samples}]}
+    """
+}
+
+fn asking_for(count: Int, name: Str = "patient", changes: Str = "") -> Text {
+  """
+    \{"name": "{name}", "changes": [{changes}], "random_substitutions": {count}}
+    """
+}
+
+// Returns the POS of each change of this kind in the sample's VCF file.
+fn positions_of(kind: Str, sample: Str, folder: Str = "out") -> List<Int> {
+  vcf = read_file("{folder}/answers/{sample}.vcf") else panic("no VCF")
+  vcf.lines().filter(line => line.contains("KIND={kind};")).map(line => number_in(line, 1))
+}
+
+test "a sample gets the random substitutions that it asks for, and another gets none"
+    with scenarios {
+  with_description(scattered_description(2000, `{"name": "control"}, ` + asking_for(50)), () => {
+    expect run_command("in out") == CommandResult {}
+    expect positions_of("substitution", "patient").size == 50
+    expect positions_of("substitution", "control") == []
+  })
+}
+
+test "random substitutions can take every base" with scenarios {
+  with_description(scattered_description(200, asking_for(200)), () => {
+    expect run_command("in out") == CommandResult {}
+    reference = written_reference()
+    fasta = read_file("out/answers/patient.fa") else panic("no sample")
+    sample = fasta.lines()[1..].join("")
+    expect sample.size == 200
+    for at in 0..200 { expect sample[at] != reference[at] }
+  })
+}
+
+const substitution_and_inversion =
+  `{"type": "substitution", "at": 10}, {"type": "inversion", "at": 101, "length": 30}`
+
+test "random substitutions can take every base that the changes leave" with scenarios {
+  sample = asking_for(169, changes: substitution_and_inversion)
+  with_description(scattered_description(200, sample), () => {
+    expect run_command("in out") == CommandResult {}
+    expect positions_of("substitution", "patient")
+      == List.filled_by(200, i => i + 1).filter(at => at is not 101..=130)
+    expect positions_of("inversion", "patient") == [101]
+  })
+}
+
+test "too many random substitutions are refused, and so are fewer than none" with scenarios {
+  (length, described, message) = each(
+    (
+      200,
+      `{"name": "control"}, ` + asking_for(201, "crowded"),
+      "sample crowded: it has room for 200 random substitutions, not 201",
+    ),
+    (
+      200,
+      asking_for(170, changes: substitution_and_inversion),
+      "sample patient: it has room for 169 random substitutions, not 170",
+    ),
+    (2000, asking_for(-1), "\"samples[0].random_substitutions\": must be 0 to 2147483647"),
+  )
+  with_description("", () => expect_refusal(scattered_description(length, described), message))
+}
+
+test "each sample gets its own positions, which other samples and the reads don't move"
+    with scenarios {
+  family = [asking_for(0, "control"), asking_for(40, "mother"), asking_for(40, "child")]
+  edited = [asking_for(40, "child"), asking_for(5, "father"), asking_for(41, "mother")]
+  both_ends = `"length": 100, "depth": 10, "fragments": {"mean": 300, "sd": 30}`
+  with_description(scattered_description(8000, family.join(", "), both_ends), () => {
+    write_file("edited", scattered_description(8000, edited.join(", "), `"length": 70, "depth": 1`))
+    expect run_command("in out") == CommandResult {}
+    expect run_command("edited again") == CommandResult {}
+    (mother, child) =
+      (positions_of("substitution", "mother"), positions_of("substitution", "child"))
+    expect mother.size == 40 and child.size == 40 and mother != child
+    expect positions_of("substitution", "control") == []
+    expect positions_of("substitution", "child", "again") == child
+  })
+}
+
+test "asking for no random substitutions is the same as leaving them out" with scenarios {
+  with_description(demo, () => {
+    write_file("zero", demo.replace(`"patient",`, `"patient", "random_substitutions": 0,`))
+    expect run_command("in out") == CommandResult {}
+    expect run_command("zero again") == CommandResult {}
+    expect files_of("again", "patient") == files_of("out", "patient")
+  })
+}

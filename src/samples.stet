@@ -6,6 +6,7 @@ import ./dna { Base }
 import ./genome { Genome }
 import ./pairs { Pair }
 import ./reads { Read }
+import ./scatter
 import ./seeds
 import ./splices { Splice }
 import ./variants { Change, Overlap, Planted, Variant }
@@ -56,16 +57,33 @@ spec fn is_possible(reference: [Base], wanted: description.Change) -> Bool {
   }
 }
 
-// Whether the sample has each change that was asked for and no other, and the right answers.
-pub spec fn is_as_described(reference: [Base], sample: Sample, planted: Planted) -> Bool {
+// Whether the sample has each of these changes and no other, and the right answers.
+spec fn has_just(reference: [Base], changes: [description.Change], planted: Planted) -> Bool {
   variants.has_true_answers(reference, planted)
-    and planted.variants.size == sample.changes.size
-    and (every wanted in sample.changes {
+    and planted.variants.size == changes.size
+    and (every wanted in changes {
       any variant in planted.variants { is_as_wanted(reference, wanted, variant.change) }
     })
     and every variant in planted.variants {
-      any wanted in sample.changes { is_as_wanted(reference, wanted, variant.change) }
+      any wanted in changes { is_as_wanted(reference, wanted, variant.change) }
     }
+}
+
+// Whether these are that many substitutions with no base given, each at a different position.
+spec fn are_scattered(drawn: [description.Change], count: Int) -> Bool {
+  drawn.size == count and every j in 0..drawn.size {
+    drawn[j] is :substitution(later)
+      and later.base is none
+      and every i in 0..j { drawn[i] is :substitution(earlier) and earlier.at < later.at }
+  }
+}
+
+// Whether the sample has just the changes that were listed and its number of random substitutions.
+pub spec fn is_as_described(reference: [Base], sample: Sample, planted: Planted) -> Bool {
+  any drawn: [description.Change] {
+    are_scattered(drawn, sample.random_substitutions)
+      and has_just(reference, sample.changes + drawn, planted)
+  }
 }
 
 // A sample's length times the depth may be this much, and no more.
@@ -132,15 +150,51 @@ pub fn build(seed: Int, reference: Genome, sample: Sample) -> Planted {
     result.bases.size == built_length(reference.bases.size, sample.changes)
   }
 
-  // If each change is possible by itself, then only an overlap is refused.
-  claim if resolve_all(seed, reference, sample) returns changes {
+  // If each change is possible by itself, then only an overlap or a lack of room is refused. So a
+  // refusal never comes down to where the random substitutions fell.
+  claim if resolve_all(seed, reference, sample.name, sample.changes) returns changes {
+    fails
+      == (variants.has_overlap(reference.bases, changes)
+        or sample.random_substitutions > variants.room(reference.bases, changes))
+  }
+
+  listed = plant_all(seed, reference, sample.name, sample.changes)
+  if sample.random_substitutions == 0 { return listed }
+  drawn = draw_substitutions(seed, sample, variants.free_bases(reference.bases, listed))
+  plant_all(seed, reference, sample.name, sample.changes + drawn)
+}
+
+// Returns the sample's random substitutions, as the description might have listed them.
+fn draw_substitutions(seed: Int, sample: Sample, is_free: [Bool]) -> List<description.Change> {
+  count = sample.random_substitutions
+  room = is_free.count(free => free)
+  if count > room {
+    fitting = room.with_noun("random substitution", "random substitutions")
+    fail Refusal { message: "sample {sample.name}: it has room for {fitting}, not {count}" }
+  }
+
+  var rng = seeds.generator(seed, "scatter {sample.name}")
+  scatter.choose(edit rng, is_free, count).map(at => :substitution(Substitution { at: at + 1 }))
+}
+
+fn plant_all(seed: Int, reference: Genome, name: Str, listed: [description.Change]) -> Planted {
+  claim if succeeds { has_just(reference.bases, listed, result) }
+  claim if succeeds {
+    every wanted in listed { is_possible(reference.bases, wanted) }
+  }
+
+  claim if succeeds {
+    result.bases.size == built_length(reference.bases.size, listed)
+  }
+
+  claim if resolve_all(seed, reference, name, listed) returns changes {
     fails == variants.has_overlap(reference.bases, changes)
   }
 
-  resolved = resolve_all(seed, reference, sample)
-  proof lengths_are_as_wanted(reference.bases, sample.changes, resolved)
+  resolved = resolve_all(seed, reference, name, listed)
+  proof lengths_are_as_wanted(reference.bases, listed, resolved)
   variants.plant(reference.bases, resolved) catch Overlap(overlap) {
-    fail Refusal { message: "sample {sample.name}: {explain(overlap)}" }
+    fail Refusal { message: "sample {name}: {explain(overlap)}" }
   }
 }
 
@@ -156,17 +210,22 @@ proof fn lengths_are_as_wanted(reference: [Base], wanted: [description.Change], 
   }
 }
 
-fn resolve_all(seed: Int, reference: Genome, sample: Sample) -> List<Change> {
-  claim succeeds == every wanted in sample.changes { is_possible(reference.bases, wanted) }
+fn resolve_all(
+  seed: Int,
+  reference: Genome,
+  name: Str,
+  listed: [description.Change],
+) -> List<Change> {
+  claim succeeds == every wanted in listed { is_possible(reference.bases, wanted) }
   claim if succeeds {
-    result.size == sample.changes.size
-      and every i, change in result { is_as_wanted(reference.bases, sample.changes[i], change) }
+    result.size == listed.size
+      and every i, change in result { is_as_wanted(reference.bases, listed[i], change) }
   }
 
   var changes = List<Change>()
-  for wanted in sample.changes {
+  for wanted in listed {
     changes.push(resolve(seed, reference, wanted) catch problem {
-      fail Refusal { message: "sample {sample.name}: {label(wanted)} {problem.text}" }
+      fail Refusal { message: "sample {name}: {label(wanted)} {problem.text}" }
     })
   }
 

@@ -1,10 +1,10 @@
 import json
 import ./helpers { bases }
 
-fn sample_of(changes: Str, name: Str = "s") -> Text {
+fn sample_of(changes: Str, name: Str = "s", random_substitutions: Int = 0) -> Text {
   reference = Genome { name: "chr1", gc_content: 0.5, bases: bases("GCAAAAATCG"), stretches: [] }
-  sample = Sample { name, changes: json.decode_strict<List<description.Change>>("[{changes}]") }
-  dna.text(build(7, reference, sample).bases)
+  listed = json.decode_strict<List<description.Change>>("[{changes}]")
+  dna.text(build(7, reference, Sample { name, changes: listed, random_substitutions }).bases)
 }
 
 test "each kind of change, with positions that count from 1" {
@@ -65,6 +65,28 @@ test "an overlap is explained, even if the description doesn't show it" {
     ),
   )
   expect sample_of(changes) fails Refusal { message: "sample s: {reason}" }
+}
+
+test "random substitutions have room on each base that no change takes up" {
+  (changes, room, words) = each(
+    ("", 10, "10 random substitutions"),
+    (`{"type": "inversion", "at": 1, "length": 9}`, 1, "1 random substitution"),
+    (`{"type": "deletion", "at": 2, "length": 9}`, 0, "0 random substitutions"),
+    (`{"type": "insertion", "after": 9, "bases": "G"}`, 9, "9 random substitutions"),
+    // It slides left, and takes up the bases at 2-7.
+    (`{"type": "deletion", "at": 7, "length": 1}`, 4, "4 random substitutions"),
+  )
+  expect sample_of(changes, "s", room).size == sample_of(changes).size
+  too_many = each(room + 1, 2_147_483_647)
+  expect sample_of(changes, "s", too_many) fails Refusal {
+    message: "sample s: it has room for {words}, not {too_many}",
+  }
+}
+
+test "a mistake in the changes is reported before a lack of room" {
+  expect sample_of(`{"type": "substitution", "at": 11}`, "s", 11) fails Refusal {
+    message: "sample s: the substitution at 11 goes past the end of the reference",
+  }
 }
 
 fn wanted_at(depth: Int, samples: Str) -> Description {

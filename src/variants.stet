@@ -65,6 +65,15 @@ pub spec fn has_overlap(reference: [Base], changes: [Change]) -> Bool {
   }
 }
 
+spec fn is_free_base(reference: [Base], changes: [Change], at: Int) -> Bool {
+  every change in changes { not takes_up(reference, change, at) }
+}
+
+// How many of the reference's bases none of the changes takes up.
+pub spec fn room(reference: [Base], changes: [Change]) -> Int {
+  range_list(0, reference.size).count(at => is_free_base(reference, changes, at))
+}
+
 // Whether a change is inside the reference, and leaves a base for its record to name.
 pub fn Change.fits(self, reference_size: Int) -> Bool {
   @splice.end <= reference_size
