@@ -78,16 +78,24 @@ def expected_record(reference, change):
             return left - 1, right, reference[left - 1] + new
 
 
-def expected_refusal(reference, changes, settings):
+def taken_up(reference, changes):
+    """Lists the bases that the changes take up, counting from 0, once for each change."""
+    taken = []
+    for change in changes:
+        start, end, _ = expected_record(reference, change)
+        taken += range(start, max(end, as_splice(reference, change)[1]))
+    return taken
+
+
+def expected_refusal(reference, changes, settings, random_substitutions=0):
     splices = [as_splice(reference, change) for change in changes]
     if any(reference[start:end] == bases for start, end, bases in splices):
         return "changes nothing"
-    taken = []
-    for change, (_, end, _) in zip(changes, splices):
-        record = expected_record(reference, change)
-        taken += range(record[0], max(record[1], end))
+    taken = taken_up(reference, changes)
     if len(set(taken)) < len(taken):
         return "overlaps"
+    if random_substitutions > len(reference) - len(taken):
+        return f"room for {len(reference) - len(taken)} random"
     size, fragments = len(applied(reference, splices)), settings.get("fragments")
     if fragments and size < 2 * (fragments["mean"] + 3 * fragments["sd"]):
         return "twice the longest fragment"
@@ -336,10 +344,14 @@ def audit(description, reference, changes_by_sample):
     return "made"
 
 
+def repetitive_bases(rng):
+    return "".join(rng.choice(["A", "T", "AT", "G", "CAG"]) * rng.randint(1, 4) for _ in range(8))
+
+
 def audit_small(seed):
     """Tries a crowded reference that's full of repeats."""
     rng = random.Random(seed)
-    reference = "".join(rng.choice(["A", "T", "AT", "G", "CAG"]) * rng.randint(1, 4) for _ in range(8))
+    reference = repetitive_bases(rng)
     changes = [random_change(rng, len(reference)) for _ in range(rng.randint(1, 4))]
     settings = {"length": rng.randint(2, 16), "depth": 2, "error_rate": rng.choice([0, 0.1, 1])}
     description = {
@@ -367,6 +379,69 @@ def audit_paired(seed):
         "samples": [{"name": "s", "changes": changes}],
     }
     return audit(description, reference, [changes])
+
+
+def written_files():
+    return {path: path.read_bytes() for path in OUT.rglob("*") if path.is_file()}
+
+
+def audit_scattered(seed):
+    """Tries random substitutions among other changes, and then lists them by hand to compare."""
+    rng = random.Random(seed)
+    reference = repetitive_bases(rng)
+    changes = [random_change(rng, len(reference)) for _ in range(rng.randint(0, 3))]
+    free = set(range(len(reference))) - set(taken_up(reference, changes))
+    count = rng.choice([len(free), len(free) + 1, rng.randint(0, len(free)), rng.randint(0, 3)])
+    settings = {"length": rng.randint(2, 4), "depth": 2, "error_rate": 0.1}
+    settings |= rng.choice([{}, {"fragments": {"mean": 5, "sd": 0}}])
+    description = {
+        "seed": seed,
+        "reference": {"length": len(reference), "repeats": [{"at": [1], "unit": reference}]},
+        "reads": settings,
+        "samples": [{"name": "s", "changes": changes, "random_substitutions": count}],
+    }
+    result = generate(description)
+    refusal = expected_refusal(reference, changes, settings, count)
+    if refusal:
+        assert result.returncode == 1 and not OUT.exists(), result
+        assert "sample s: " in result.stderr and refusal in result.stderr, result
+        return "no room" if refusal.startswith("room") else refusal
+    assert result.returncode == 0, result
+
+    scattered = written_files()
+    drawn = [row for row in rows("answers/s.vcf", "#") if int(row[1]) - 1 in free]
+    assert len(drawn) == count
+    by_hand = changes + [{"type": "substitution", "at": int(row[1])} for row in drawn]
+    known = changes + [{"type": "substitution", "at": int(row[1]), "base": row[4]} for row in drawn]
+    rng.shuffle(by_hand)
+    description["samples"] = [{"name": "s", "changes": by_hand}]
+    assert audit(description, reference, [known]) == "made" and written_files() == scattered
+    return "made"
+
+
+def audit_evenness():
+    """Counts how often each position is drawn, over many samples that have the same changes."""
+    reference = "GCAAAAATCGTCAGCTTTTG"
+    changes = [
+        {"type": "deletion", "at": 5, "length": 1},
+        {"type": "inversion", "at": 11, "length": 3},
+    ]
+    names = [f"s{number}" for number in range(520)]
+    result = generate({
+        "seed": 1,
+        "reference": {"length": len(reference), "repeats": [{"at": [1], "unit": reference}]},
+        "reads": {"length": 19, "depth": 1},
+        "samples": [{"name": name, "changes": changes, "random_substitutions": 5} for name in names],
+    })
+    assert result.returncode == 0, result
+    tallies = collections.Counter(
+        int(row[1])
+        for name in names for row in rows(f"answers/{name}.vcf", "#") if "substitution" in row[7]
+    )
+
+    # Each of the 13 free positions is due 200 times, with a standard deviation of 11.
+    assert sorted(tallies) == [1, *range(6, 11), *range(14, 21)], tallies
+    assert all(160 <= tally <= 240 for tally in tallies.values()), tallies
 
 
 def random_reference(rng):
@@ -480,5 +555,8 @@ families = outcomes_of(audit_family, 400)
 assert families["made"] > 150 and families["overlaps"] > 50, families
 paired = outcomes_of(audit_paired, 800)
 assert paired["made"] > 300 and paired["twice the longest fragment"] > 10, paired
+scattered = outcomes_of(audit_scattered, 400)
+assert scattered["made"] > 150 and scattered["no room"] > 50, scattered
+audit_evenness()
 audit_large()
 audit_large(fragments={"mean": 350, "sd": 50})
