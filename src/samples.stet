@@ -158,14 +158,35 @@ pub fn build(seed: Int, reference: Genome, sample: Sample) -> Planted {
         or sample.random_substitutions > variants.room(reference.bases, changes))
   }
 
-  listed = plant_all(seed, reference, sample.name, sample.changes)
-  if sample.random_substitutions == 0 { return listed }
-  drawn = draw_substitutions(seed, sample, variants.free_bases(reference.bases, listed))
-  plant_all(seed, reference, sample.name, sample.changes + drawn)
+  own = resolve_all(seed, reference, sample.name, sample.changes)
+  proof lengths_are_as_wanted(reference.bases, sample.changes, own)
+  planted = plant(reference.bases, sample.name, own)
+  prove are_scattered([], 0) and has_just(reference.bases, sample.changes + [], planted)
+  if sample.random_substitutions == 0 { return planted }
+
+  // What a change takes up is only known once it's planted.
+  is_free = variants.free_bases(reference.bases, planted)
+  proof variants.room_is_counted(reference.bases, own, is_free)
+  drawn = draw_substitutions(seed, sample, is_free)
+  added = resolve_all(seed, reference, sample.name, drawn)
+  proof variants.free_bases_overlap_nothing(reference.bases, own, added)
+  proof lengths_are_as_wanted(reference.bases, drawn, added)
+  together = own + added
+  scattered = plant(reference.bases, sample.name, together)
+  proof all_are_planted(reference.bases, sample.changes + drawn, together, scattered)
+  scattered
 }
 
 // Returns the sample's random substitutions, as the description might have listed them.
 fn draw_substitutions(seed: Int, sample: Sample, is_free: [Bool]) -> List<description.Change> {
+  claim fails == (sample.random_substitutions > is_free.count(free => free))
+  claim if succeeds { are_scattered(result, sample.random_substitutions) }
+  claim if succeeds {
+    every wanted in result {
+      wanted is :substitution(drawn) and drawn.at <= is_free.size and is_free[drawn.at - 1]
+    }
+  }
+
   count = sample.random_substitutions
   room = is_free.count(free => free)
   if count > room {
@@ -177,25 +198,23 @@ fn draw_substitutions(seed: Int, sample: Sample, is_free: [Bool]) -> List<descri
   scatter.choose(edit rng, is_free, count).map(at => :substitution(Substitution { at: at + 1 }))
 }
 
-fn plant_all(seed: Int, reference: Genome, name: Str, listed: [description.Change]) -> Planted {
-  claim if succeeds { has_just(reference.bases, listed, result) }
-  claim if succeeds {
-    every wanted in listed { is_possible(reference.bases, wanted) }
-  }
-
-  claim if succeeds {
-    result.bases.size == built_length(reference.bases.size, listed)
-  }
-
-  claim if resolve_all(seed, reference, name, listed) returns changes {
-    fails == variants.has_overlap(reference.bases, changes)
-  }
-
-  resolved = resolve_all(seed, reference, name, listed)
-  proof lengths_are_as_wanted(reference.bases, listed, resolved)
-  variants.plant(reference.bases, resolved) catch Overlap(overlap) {
+fn plant(reference: [Base], name: Str, changes: [Change]) -> Planted {
+  variants.plant(reference, changes) catch Overlap(overlap) {
     fail Refusal { message: "sample {name}: {explain(overlap)}" }
   }
+}
+
+proof fn all_are_planted(
+  reference: [Base],
+  wanted: [description.Change],
+  changes: [Change],
+  planted: Planted,
+) {
+  require changes.size == wanted.size
+  require every i, change in changes { is_as_wanted(reference, wanted[i], change) }
+  require is_permutation(planted.variants.map(variant => variant.change), changes)
+  require variants.has_true_answers(reference, planted)
+  claim has_just(reference, wanted, planted)
 }
 
 proof fn lengths_are_as_wanted(reference: [Base], wanted: [description.Change], changes: [Change]) {

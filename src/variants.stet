@@ -65,7 +65,7 @@ pub spec fn has_overlap(reference: [Base], changes: [Change]) -> Bool {
   }
 }
 
-spec fn is_free_base(reference: [Base], changes: [Change], at: Int) -> Bool {
+pub spec fn is_free_base(reference: [Base], changes: [Change], at: Int) -> Bool {
   every change in changes { not takes_up(reference, change, at) }
 }
 
@@ -249,12 +249,40 @@ pub fn plant(reference: [Base], changes: [Change]) -> Planted {
 
 // Says of each base of the reference whether it's outside every span, and so can be substituted.
 pub fn free_bases(reference: [Base], planted: Planted) -> List<Bool> {
+  proved require has_true_answers(reference, planted)
+  claim result.size == reference.size
+  claim every at, free in result {
+    free == every variant in planted.variants { not takes_up(reference, variant.change, at) }
+  }
+
   var is_free = List.filled(reference.size, true)
   for variant in planted.variants {
     for at in variant.span_start()..variant.span_end() { is_free[at] = false }
   }
 
   is_free
+}
+
+pub proof fn room_is_counted(reference: [Base], changes: [Change], is_free: [Bool]) {
+  require every at, free in is_free { free == is_free_base(reference, changes, at) }
+  claim is_free.count(free => free)
+    == range_list(0, is_free.size).count(at => is_free_base(reference, changes, at))
+
+  if not is_free.is_empty() {
+    room_is_counted(reference, changes, is_free[..is_free.size - 1])
+  }
+}
+
+// Substitutions of different free bases can be added to a sample's own changes without an overlap.
+pub proof fn free_bases_overlap_nothing(reference: [Base], own: [Change], added: [Change]) {
+  require not has_overlap(reference, own)
+  require every j, change in added {
+    change.kind is :substitution
+      and is_free_base(reference, own, change.splice.start)
+      and every i in 0..j { added[i].splice.start < change.splice.start }
+  }
+
+  claim not has_overlap(reference, own + added)
 }
 
 proof fn records_give_the_same(reference: [Base], variants: [Variant], end: Int) {
