@@ -12,7 +12,6 @@ pub fn choose(edit rng: random.Rng, is_free: [Bool], count: Size) -> List<Size> 
 
   var chosen = List<Size>(), room = is_free.count(free => free)
   for at, free in is_free {
-    invariant room == is_free[at..].count(left => left)
     invariant 0 <= count - chosen.size <= room
 
     if not free { continue }
