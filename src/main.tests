@@ -418,12 +418,17 @@ test "too many random substitutions are refused, and so are fewer than none" wit
     (
       200,
       `{"name": "control"}, ` + asking_for(201, "crowded"),
-      "sample crowded: it has room for 200 random substitutions, not 201",
+      "sample crowded: random_substitutions is 201, but it has room for 200",
     ),
     (
       200,
       asking_for(170, changes: substitution_and_inversion),
-      "sample patient: it has room for 169 random substitutions, not 170",
+      "sample patient: random_substitutions is 170, but it has room for 169",
+    ),
+    (
+      2000,
+      asking_for(2001),
+      "sample patient: random_substitutions is 2001, but it has room for 2000",
     ),
     (2000, asking_for(-1), "\"samples[0].random_substitutions\": must be 0 to 2147483647"),
   )

@@ -190,8 +190,9 @@ fn draw_substitutions(seed: Int, sample: Sample, is_free: [Bool]) -> List<descri
   count = sample.random_substitutions
   room = is_free.count(free => free)
   if count > room {
-    fitting = room.with_noun("random substitution", "random substitutions")
-    fail Refusal { message: "sample {sample.name}: it has room for {fitting}, not {count}" }
+    fail Refusal {
+      message: "sample {sample.name}: random_substitutions is {count}, but it has room for {room}",
+    }
   }
 
   var rng = seeds.generator(seed, "scatter {sample.name}")

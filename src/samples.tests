@@ -68,18 +68,18 @@ test "an overlap is explained, even if the description doesn't show it" {
 }
 
 test "random substitutions have room on each base that no change takes up" {
-  (changes, room, words) = each(
-    ("", 10, "10 random substitutions"),
-    (`{"type": "inversion", "at": 1, "length": 9}`, 1, "1 random substitution"),
-    (`{"type": "deletion", "at": 2, "length": 9}`, 0, "0 random substitutions"),
-    (`{"type": "insertion", "after": 9, "bases": "G"}`, 9, "9 random substitutions"),
+  (changes, room) = each(
+    ("", 10),
+    (`{"type": "inversion", "at": 1, "length": 9}`, 1),
+    (`{"type": "deletion", "at": 2, "length": 9}`, 0),
+    (`{"type": "insertion", "after": 9, "bases": "G"}`, 9),
     // It slides left, and takes up the bases at 2-7.
-    (`{"type": "deletion", "at": 7, "length": 1}`, 4, "4 random substitutions"),
+    (`{"type": "deletion", "at": 7, "length": 1}`, 4),
   )
   expect sample_of(changes, "s", room).size == sample_of(changes).size
   too_many = each(room + 1, 2_147_483_647)
   expect sample_of(changes, "s", too_many) fails Refusal {
-    message: "sample s: it has room for {words}, not {too_many}",
+    message: "sample s: random_substitutions is {too_many}, but it has room for {room}",
   }
 }
 

@@ -95,7 +95,7 @@ def expected_refusal(reference, changes, settings, random_substitutions=0):
     if len(set(taken)) < len(taken):
         return "overlaps"
     if random_substitutions > len(reference) - len(taken):
-        return f"room for {len(reference) - len(taken)} random"
+        return f"room for {len(reference) - len(taken)}\n"
     size, fragments = len(applied(reference, splices)), settings.get("fragments")
     if fragments and size < 2 * (fragments["mean"] + 3 * fragments["sd"]):
         return "twice the longest fragment"
