@@ -45,7 +45,7 @@ This is examples/demo.json. Positions count the reference's bases from 1, whatev
 | `reference` | Its `length`, and optionally its `name` (chr1), `gc_content` (0.5) and `repeats`. |
 | a repeat | A given `unit`, or a random one of `unit_length`, written `copies` times in a row (1) at each position in `at`. One copy of a given unit is a way to fix some bases. A random unit is never a shorter one repeated, such as GG or CACA, but a given one is used as it is. |
 | `reads` | Optional: their `length` (100), the `depth` (10), and the `error_rate` per base (0.01). Every base is in at least `depth` reads, and the mean is about 15% more in a long sample, but up to 100% more in one that's little longer than a read. With `fragments`, the reads are [paired](#paired-reads). |
-| `samples` | Each has a `name`, and optionally `changes`. |
+| `samples` | Each has a `name`, and optionally `changes` and a number of [`random_substitutions`](#random-substitutions) (0). |
 
 | A change's `type` | Its fields |
 |-|-|
@@ -60,6 +60,40 @@ beside it, and the part of a repeat between there and where you put it.
 Changes are listed as you described them, even if they add up to something simpler. A pipeline may
 report the simpler form, such as C to G for an inverted ACT, so compare results by the sequence that
 they give.
+
+## Random substitutions
+Give a sample `random_substitutions`, a whole number from 0 to 2,147,483,647, and it gets that many
+as well as its `changes`, each at a different position. This is examples/scattered.json.
+
+```json
+{
+  "seed": 7,
+  "reference": {"length": 2000},
+  "samples": [
+    {"name": "control"},
+    {"name": "patient", "random_substitutions": 50, "changes": [
+      {"type": "deletion", "at": 801, "length": 20}
+    ]}
+  ]
+}
+```
+
+    stet build
+    tmp/main examples/scattered.json tmp/scattered
+
+The patient's VCF lists 50 substitutions and the deletion. Each is an ordinary substitution with no
+`base`, and all of the sample's files are what they'd be if you had listed it in `changes` yourself.
+
+Every position where you could have listed one is equally likely. That includes repeats and the
+reference's first and last bases, and the positions may be neighbors. It leaves out the bases that
+the sample's own changes substitute, delete or invert, **and those that an insertion or deletion
+also takes up**: the base that VCF lists beside it, and the part of a repeat that it slides over. So
+this patient has room for 1,979, and not 1,980. If you ask for more, the description is refused with
+the sample's name and its room.
+
+The positions depend on the seed and the sample's name, so each sample gets its own. They stay where
+they are if you edit `reads`, or edit, add or move another sample. They may all move if you change
+their number, the reference or the sample's own changes.
 
 ## The dataset
 | File | Contents |
@@ -134,7 +168,8 @@ written.
 The limit catches slips, and doesn't promise that the memory will suffice. A sample's reads are kept
 in memory, and five million bases at a depth of 30 take about 5 seconds and 350 MB. At the limit,
 reads of 100 take about 2.6 GB of memory and 6 GB of disk, and shorter reads, more errors or a
-huge sample take more. Pairs take about the same, or up to twice as much if the mates overlap. A
+huge sample take more. Pairs take about the same, or up to twice as much if the mates overlap. Random
+substitutions don't count toward the limit, and each million of them takes about 300 MB. A
 description that's within the limit, but needs more memory than you have, runs until that's used up.
 
 ## What's proved and what's tested
@@ -142,17 +177,19 @@ The proofs start from the description once it has been read. They end at the seq
 reads and alignments in memory, except where a file is named.
 
 **Proved**
-- **Samples.** A sample has each change that you described, once, and no other: at that position,
-  with the bases or the length that you gave, and with an inversion reversed and complemented. A
-  pairs with T, and C with G.
+- **Samples.** A sample has each change that you described, once: at that position, with the bases
+  or the length that you gave, and with an inversion reversed and complemented. A pairs with T, and
+  C with G. Its only other changes are exactly as many random substitutions as you asked for, each
+  at a different position and overlapping nothing.
 - **Listed changes.** Applying them to the reference gives the sample. Each insertion or deletion is
   leftmost: none of the same size further left would make the same difference to the reference. Each
   has a REF and an ALT, which for an insertion or deletion both have the base before it, or the base
   after it at the very start.
 - **Refusals.** A sample is refused if two of its changes take up the same base, if a change runs
   past the end, changes nothing or deletes the whole reference, or if it's shorter than a read.
-  With `fragments`, it's refused if it's shorter than twice the longest. Building it and cutting it
-  into reads or pairs refuse nothing else.
+  With `fragments`, it's refused if it's shorter than twice the longest. It's refused if it asks for
+  more random substitutions than there are bases that its changes don't take up, and never because
+  of where they fell. Building it and cutting it into reads or pairs refuse nothing else.
 - **The limit.** If a sample's length times the depth is over the limit, the description is refused
   before any base is made or anything is written. The length that's checked is the one that the
   sample would really have. The check refuses nothing else, except perhaps a sample that deletes
@@ -188,6 +225,8 @@ running out of memory.
 - The fragments' bell curve, scatter and order, their mean depth, and that placing them ends.
 - That a description without `fragments` gives the files that it always has, and that pairing leaves
   the other files alone.
+- That random substitutions are drawn evenly and stay where they are, that they give the same files
+  as listing them would, that asking for none changes no file, and the room that a refusal gives.
 - Which random bases are chosen, `gc_content`, the error rate and the qualities.
 - That a description repeats exactly, and that one sample doesn't affect another.
 - That a crash leaves a whole dataset or none, and that the working folder, or one with anything in
@@ -195,6 +234,6 @@ running out of memory.
 
 test/audit.py checks every file that the built program writes against a separate, plain model. It
 tries 600 crowded descriptions of one sample, 400 of several samples with bases left to chance, 800
-with pairs, and one of 200,000 bases, both single and paired. test/limit.sh makes a dataset that's
-exactly at the limit, if there's 6 GB of free disk. The files haven't been tried with samtools or
-bcftools.
+with pairs, 400 with random substitutions, and one of 200,000 bases, both single and paired.
+test/limit.sh makes a dataset that's exactly at the limit, if there's 6 GB of free disk. The files
+haven't been tried with samtools or bcftools.

@@ -460,3 +460,23 @@ test "asking for no random substitutions is the same as leaving them out" with s
     expect files_of("again", "patient") == files_of("out", "patient")
   })
 }
+
+const scattered: Str = embed "../examples/scattered.json"
+
+// People keep descriptions in place of datasets, so a change to the checksum breaks their tests.
+test "the scattered example does what README.md says, and always gives the same dataset"
+    with scenarios {
+  with_description(scattered, () => {
+    expect_refusal(
+      scattered.replace("50", "1980"),
+      "sample patient: random_substitutions is 1980, but it has room for 1979",
+    )
+
+    write_file("in", scattered)
+    expect run_command("in out") == CommandResult {}
+    expect positions_of("substitution", "patient").size == 50
+    expect positions_of("deletion", "patient") == [800]
+    expect codec.hex(sha256.sha256(files_of("out", "patient").join("")))
+      == "931372f9206aaa7473318bc45bcd5f571b3c9c6cfa600a313e2f3662940a0906"
+  })
+}
