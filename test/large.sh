@@ -31,3 +31,15 @@ for name in reference.fa answers/repeats.bed answers/s.fa answers/s.vcf; do
 done
 test "$(wc -l < paired/reads/s_R1.fastq)" -eq "$(wc -l < paired/reads/s_R2.fastq)"
 test "$(cut -f 2 paired/answers/s.sam | grep -cx 77)" -gt 1000
+
+# Random substitutions fill all of its room. Its changes take up over 1,500,000 bases, and the exact
+# number depends on how far each deletion slides.
+sed 's/"name": "s",/& "random_substitutions": 2147483647,/' large.json > too-many.json
+if "$PROGRAM" too-many.json refused 2> stderr; then exit 1; fi
+room=$(sed -n 's/.*sample s: .* has room for //p' stderr)
+test "$room" -gt 3400000
+test "$room" -lt 3480000
+sed "s/2147483647/$room/" too-many.json > full.json
+"$PROGRAM" full.json full
+test "$(grep -c KIND=substitution full/answers/s.vcf)" = "$room"
+grep -v KIND=substitution full/answers/s.vcf | cmp - out/answers/s.vcf
