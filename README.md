@@ -185,15 +185,16 @@ reads and alignments in memory, except where a file is named.
   leftmost: none of the same size further left would make the same difference to the reference. Each
   has a REF and an ALT, which for an insertion or deletion both have the base before it, or the base
   after it at the very start.
-- **Refusals.** A sample is refused if two of its changes take up the same base, if a change runs
-  past the end, changes nothing or deletes the whole reference, or if it's shorter than a read.
-  With `fragments`, it's refused if it's shorter than twice the longest. It's refused if it asks for
-  more random substitutions than there are bases that its changes don't take up, and never because
-  of where they fell. Building it and cutting it into reads or pairs refuse nothing else.
+- **Refusals.** Apart from the limit, a sample is refused for these reasons and no others. So where
+  its random substitutions fall never causes a refusal.
+  - Two of its changes take up the same base.
+  - A change runs past the end, changes nothing or deletes the whole reference.
+  - It asks for more random substitutions than there are bases that its changes don't take up.
+  - It's shorter than a read or, with `fragments`, than twice the longest possible fragment.
 - **The limit.** If a sample's length times the depth is over the limit, the description is refused
   before any base is made or anything is written. The length that's checked is the one that the
   sample would really have. The check refuses nothing else, except perhaps a sample that deletes
-  more bases than the reference has. Its message and exit code are only tested.
+  more bases than the reference has.
 - **Reads.** Every read matches its origin apart from its listed errors, and every listed error is
   real. Every two neighboring bases of a sample are together in at least `depth` reads.
 - **Pairs.** Mates are the two ends of one fragment, the left on the + strand and the right on the -
@@ -205,8 +206,8 @@ reads and alignments in memory, except where a file is named.
   a listed error. That a read is split only at an inversion's ends is only tested.
 - **Repeats.** In an accepted reference, each repeat's unit is written `copies` times at each of its
   positions, and no two repeats overlap. A random unit is never a shorter unit repeated: each is
-  checked, and drawn again until it isn't. That the drawing ends, that a unit is otherwise left
-  alone, and that no other repeats are refused, are only tested.
+  checked, and drawn again until it isn't. It's only tested that the drawing ends, that a good unit
+  isn't drawn again, and that repeats are refused only if they overlap or run past the end.
 - **Files.** The code that writes the reference is given the described one, and each sample is built
   on it. The code that writes a sample's files is given that sample, its changes and its reads,
   which are pairs just when there are `fragments`. After its title, a FASTA file's text is just its
@@ -220,15 +221,18 @@ running out of memory.
 
 **Only tested**
 - Reading the JSON, and that every sample's files are written, under the right names.
+- That a refused sample stops the whole run, and each refusal's message and exit code.
 - The text of the VCF, FASTQ, TSV, SAM and BED files, including CIGARs, flags, and NM and SA tags.
 - All that a SAM record says about its pair, and which mate goes in which file.
-- The fragments' bell curve, scatter and order, their mean depth, and that placing them ends.
+- That reads and pairs are scattered and in a random order, and that single reads come from both
+  strands. The mean depth is only tested too, since the proofs put no upper bound on the depth.
+- That fragments' lengths follow a bell curve, and that placing them doesn't go on forever.
 - That a description without `fragments` gives the files that it always has, and that pairing leaves
   the other files alone.
-- That random substitutions are drawn evenly and stay where they are, that they give the same files
-  as listing them would, that asking for none changes no file, and the room that a refusal gives.
+- That random substitutions are drawn evenly, don't move when you edit `reads` or another sample,
+  and give the same files as listing them would. Also, that asking for none changes no file.
 - Which random bases are chosen, `gc_content`, the error rate and the qualities.
-- That a description repeats exactly, and that one sample doesn't affect another.
+- That a description gives the same files each time, and that one sample doesn't affect another.
 - That a crash leaves a whole dataset or none, and that the working folder, or one with anything in
   it, is left alone.
 
