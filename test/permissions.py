@@ -1,5 +1,7 @@
 #!/usr/bin/env python3
 """Writes into empty folders on a real disk, and checks that who may use them doesn't change."""
+import collections
+import itertools
 import os
 import pathlib
 import struct
@@ -45,27 +47,77 @@ def check(out):
     return False
 
 
-def new_out():
-    out = pathlib.Path(tempfile.mkdtemp(dir=HOME)) / "out"
-    out.mkdir()
-    return out
+def remove_access_lists(folder):
+    for name in permissions(folder)[3]:
+        os.removexattr(folder, name)
 
 
-os.umask(0o022)
+def share_with_group(folder):
+    os.chown(folder, -1, STRANGER)
+    folder.chmod(0o2775)
+
+
+# What a new folder inherits from the one that it's made in.
+HOLDERS = {
+    "plain": lambda folder: None,
+    "sticky": lambda folder: folder.chmod(0o1777),
+    "another group": lambda folder: os.chown(folder, -1, STRANGER),
+    "setgid": share_with_group,
+    "default list": lambda folder: os.setxattr(folder, DEFAULT, access_list(7, group=5)),
+}
+
+# What's done to OUT after it's made.
+EDITS = {
+    "nothing": lambda out: None,
+    "another group": lambda out: os.chown(out, -1, STRANGER),
+    "my group": lambda out: os.chown(out, -1, os.getegid()),
+    "access list": lambda out: os.setxattr(out, ACCESS, access_list(7)),
+    "reader's access list": lambda out: os.setxattr(out, ACCESS, access_list(5, group=5)),
+    "default list": lambda out: os.setxattr(out, DEFAULT, access_list(7)),
+    "no lists": remove_access_lists,
+} | {
+    f"mode {mode:o}": lambda out, mode=mode: out.chmod(mode)
+    for mode in [0o555, 0o700, 0o750, 0o755, 0o775, 0o1755, 0o1777, 0o2755, 0o2770, 0o4755]
+}
+
+
+def check_case(umask, holder, leftover, mode, edit):
+    os.umask(umask)
+    parent = pathlib.Path(tempfile.mkdtemp(dir=HOME))
+    HOLDERS[holder](parent)
+
+    # The dataset is built inside a leftover that has to stay, and so inherits from that.
+    if leftover:
+        (parent / ".partial-tree-of-out").mkdir()
+        (parent / ".partial-tree-of-out/notes.txt").write_text("keep me")
+        HOLDERS[leftover](parent / ".partial-tree-of-out")
+
+    out = parent / "out"
+    out.mkdir(mode)
+    EDITS[edit](out)
+    is_written = check(out)
+    assert is_written or edit != "nothing" or leftover not in (None, "plain")
+    return is_written
+
+
 DESCRIPTION.write_text('{"seed": 1, "reference": {"length": 200}, "samples": [{"name": "s"}]}')
 try:
-    os.setxattr(new_out(), ACCESS, access_list(7))
-    os.chown(new_out(), STRANGER, STRANGER)
+    os.setxattr(tempfile.mkdtemp(dir=HOME), ACCESS, access_list(7))
+    os.chown(tempfile.mkdtemp(dir=HOME), STRANGER, STRANGER)
 except (AttributeError, OSError):
     pathlib.Path(os.environ["SKIP_FILE"]).write_text("it needs root, and Linux's access lists")
     sys.exit()
 
-for prepare in [
-    lambda out: out.chmod(0o775),
-    lambda out: out.chmod(0o2770),
-    lambda out: os.chown(out, -1, STRANGER),
-    lambda out: os.setxattr(out, ACCESS, access_list(7)),
-]:
-    out = new_out()
-    prepare(out)
-    check(out)
+UMASKS = [0o022, 0o002, 0o077]
+MKDIR, MKTEMP = 0o777, 0o700
+outcomes = collections.Counter()
+for case in itertools.chain(
+    itertools.product(UMASKS, HOLDERS, [None], [MKDIR], EDITS),
+    itertools.product(UMASKS, HOLDERS, [None, *HOLDERS], [MKDIR, MKTEMP], ["nothing"]),
+):
+    try:
+        outcomes[check_case(*case)] += 1
+    except AssertionError:
+        print("failed with", case)
+        raise
+assert outcomes[True] > 100 and outcomes[False] > 100, outcomes
