@@ -9,6 +9,10 @@ there would break that rule, or rule 14 for some seeds. Those bases are therefor
 don't count as room. This only affects a sample that has an insertion or a deletion. To allow them,
 we'd have to decide how the VCF file lists two changes that share a base.
 
+**Must an empty OUT be accepted if its name is over 238 bytes?** One that's just been made by `mkdir`
+should be. But the hidden folder where the dataset is built then has a name that the program can't
+work out, so it can't check rule 16, and refuses. A new OUT may have such a name.
+
 ## Rules that must always hold
 1. Applying the listed changes to the reference gives each sample exactly, and that is the sample
    that I described.
@@ -34,6 +38,8 @@ we'd have to decide how the VCF file lists two changes that share a base.
     and still has each change that I described. Its files are those that I'd get by listing them.
 15. A description that asks for no random substitutions gives the same files as it did before there
     were any, byte for byte.
+16. No run changes who may read or write a folder that I'd already made. An empty OUT ends with just
+    the mode, owner, group and access list that it had, or is refused and left as it was.
 
 ## Other rules
 - A reversed section is also complemented, so `AAC` becomes `GTT`.
@@ -81,6 +87,6 @@ we'd have to decide how the VCF file lists two changes that share a base.
 - If a read's mate is unmapped, PNEXT on all its records is its own primary record's POS, since
   that's where the mate is put. An unmapped mate has a MAPQ of 0, no CIGAR, and its bases as read.
 - The working folder is refused as OUT, since the files could only appear there one at a time.
-- The folder that holds OUT has to exist. An empty OUT keeps its permissions, but gets the group
-  that a new folder would.
+- The folder that holds OUT has to exist. An OUT that someone makes during a run is refused.
+- An empty OUT doesn't keep its other extended attributes, such as a `user.` comment.
 - A run that's killed may leave `.partial-tree-of-OUT` beside OUT, which the next run removes.

@@ -8,9 +8,9 @@ should find. The same description always gives the same files.
     tmp/main examples/demo.json tmp/demo
 
 The folder must be new or empty, and appears whole or not at all. It takes an empty folder's place,
-so it can't be the one that you're working in, or a link. The exit code is 1 if the description is
-refused, 2 for a wrong command line or a description that can't be read, and 3 if the folder can't
-be written.
+so it can't be the one that you're working in, a link, or [one whose permissions would
+change](#an-empty-folder). The exit code is 1 if the description is refused, 2 for a wrong command
+line or a description that can't be read, and 3 if the folder can't be written.
 
 ## The description
 This is examples/demo.json. Positions count the reference's bases from 1, whatever else changes.
@@ -105,6 +105,25 @@ their number, the reference or the sample's own changes.
 | `answers/NAME.tsv` | Each read's first and last position **in the sample**, its strand and its errors. `31:C>A` means that the read's 31st letter should have been C, and is A. |
 | `answers/NAME.sam` | Each read's true alignment **to the reference**. |
 | `answers/repeats.bed` | Where the repeats were written, counting from 0 as BED does. |
+
+## An empty folder
+An empty OUT ends with just the mode, owner, group and access list that it had. One that you've just
+made by plain `mkdir` or `mktemp -d` is accepted, also inside a setgid folder. Those below are
+refused with exit code 3, and left as they were. Name a new folder inside one instead, such as
+`out/demo`.
+
+| An empty OUT is refused if | For example |
+|-|-|
+| Its mode has a bit that your umask takes away, or denies you something. | 775 with a umask of 022, or 555 |
+| Its setgid, setuid or sticky bit isn't what a new folder beside it would get. | 2750, unless it's in a setgid folder |
+| Its group isn't the one that a new folder beside it would get. | After `chgrp` |
+| Its access list or default list isn't what a new folder beside it would get. | After `setfacl`, on it or with `-d` on the folder around it |
+| Someone else owns it. | After `chown` |
+| Its permissions can't be checked. | Its name is over 238 bytes |
+
+The permissions are checked before the first file is written and again after the last. Don't change
+them in a run's final moments, while the files are being flushed to the disk, since that isn't seen.
+Only Linux's access lists are seen.
 
 ## Paired reads
 Give `reads` a `fragments`, and both ends of each fragment are read. This is examples/paired.json.
@@ -213,7 +232,8 @@ reads and alignments in memory, except where a file is named.
   which are pairs just when there are `fragments`. After its title, a FASTA file's text is just its
   sequence's letters and line ends. The program changes the disk only by one call to the standard
   library, which it asks for a whole new folder that replaces nothing but an empty one. Nothing that
-  makes a dataset can use the clock, the system's random numbers or another file.
+  makes a dataset can use the clock, the system's random numbers or another file. The check of OUT
+  looks at the disk, but can only stop the run.
 
 **Checked on every run:** the ranges and names in the description, that no fragment can be shorter
 than a read, and that each change has the shape of its kind. The proofs don't rule out a panic, or
@@ -235,6 +255,8 @@ running out of memory.
 - That a description gives the same files each time, and that one sample doesn't affect another.
 - That a crash leaves a whole dataset or none, and that the working folder, or one with anything in
   it, is left alone.
+- That an empty OUT keeps its permissions, and which ones are refused. test/permissions.py tries over
+  400 on a real disk, if it's run as root.
 
 test/audit.py checks every file that the built program writes against a separate, plain model. It
 tries 600 crowded descriptions of one sample, 400 of several samples with bases left to chance, 800

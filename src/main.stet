@@ -8,6 +8,7 @@ import unix
 import ./description { Description, Fragments, Refusal, Sample }
 import ./formats
 import ./genome { Genome }
+import ./out_folder
 import ./pairs { Pair }
 import ./reads { Read }
 import ./sam
@@ -29,6 +30,7 @@ const unwritable: u8 = 3
 claim never uses files except [
   io.read,
   io.is_same_file,
+  out_folder.refuse_new_permissions,
   file_trees.save_tree_with,
   TreeWriter.add_file,
 ]
@@ -48,12 +50,15 @@ claim before pairs.cut(_, _, sample, sequencing, _) {
 claim before genome.invent(_, _) { samples.refuse_oversized returned _ }
 claim before file_trees.save_tree_with(_, _, _) { samples.refuse_oversized returned _ }
 
-// The folder appears whole or not at all, and never replaces one that has anything in it.
 fn save_dataset(out: Path, wanted: Description) uses files, unix.Process.user {
   proved require every sample in wanted.samples { samples.is_within_limit(wanted, sample) }
 
   // With no clock, no Random and no file to read, each run of a description gives the same files.
-  claim never uses files except [file_trees.save_tree_with, TreeWriter.add_file]
+  claim never uses files except [
+    out_folder.refuse_new_permissions,
+    file_trees.save_tree_with,
+    TreeWriter.add_file,
+  ]
 
   // There's one reference, the described one, and each sample is made from it.
   claim before genome.invent(seed, described) {
@@ -74,14 +79,7 @@ fn save_dataset(out: Path, wanted: Description) uses files, unix.Process.user {
   }
 
   reference = genome.invent(wanted.seed, wanted.reference)
-  options = system.TreeOptions {
-    max_total_bytes: Size.largest(),
-    max_entries: Size.largest(),
-    mode: 0o666,
-    allow_empty_target: true,
-  }
-
-  file_trees.save_tree_with(out, options, tree => {
+  out_folder.save(out, tree => {
     add_reference(edit tree, reference)
     for sample in wanted.samples { add_sample(edit tree, wanted, reference, sample) }
   })

@@ -115,12 +115,24 @@ test "a working folder that can't be looked in doesn't stop a run"
   expect refuse_working_folder("/empty") succeeds
 }
 
+fn make_empty_out() {
+  scenarios.main_host().edit_disk(disk => { disk.folders["out"] = true })
+}
+
 test "whatever fails, there's a whole dataset or none" with scenarios {
   with_description(small, () => check_all_or_nothing("in out"))
 }
 
+test "whatever fails, an empty folder gets a whole dataset or stays empty" with scenarios {
+  with_description(small, () => {
+    make_empty_out()
+    check_all_or_nothing("in out")
+  })
+}
+
 test "two runs into one folder don't mix their files" with scenarios {
   with_description(small, () => {
+    if each(false, true) { make_empty_out() }
     write_file("other", `{"seed": 2, "reference": {"length": 9}}`)
     check_concurrent("in out", "other out", busy: ["in progress"])
   })

@@ -4,6 +4,7 @@ import collections
 import itertools
 import os
 import pathlib
+import stat
 import struct
 import subprocess
 import sys
@@ -22,16 +23,16 @@ def access_list(stranger, group=0):
 
 
 def permissions(folder):
-    stat = folder.stat()
+    status = folder.stat()
     lists = {name: os.getxattr(folder, name) for name in os.listxattr(folder) if "acl" in name}
-    return stat.st_mode, stat.st_uid, stat.st_gid, lists
+    return status.st_mode, status.st_uid, status.st_gid, lists
 
 
 def run(out):
     return subprocess.run([os.environ["PROGRAM"], DESCRIPTION, out], capture_output=True, text=True)
 
 
-def check(out):
+def check(out, advice="so name a new folder inside it"):
     """Returns whether the dataset was written. Either way, `out` must keep its permissions."""
     before, inode, beside = permissions(out), out.stat().st_ino, set(out.parent.iterdir())
     result = run(out)
@@ -42,7 +43,7 @@ def check(out):
         return True
 
     assert result.returncode == 3 and out.stat().st_ino == inode and not any(out.iterdir()), result
-    assert result.stderr.endswith(", so name a new folder inside it\n"), result
+    assert result.stderr.endswith(f", {advice}\n"), result
     assert run(out / "new").returncode == 0 and permissions(out) == before
     return False
 
@@ -87,14 +88,19 @@ def check_case(umask, holder, leftover, mode, edit):
     HOLDERS[holder](parent)
 
     # The dataset is built inside a leftover that has to stay, and so inherits from that.
+    stage = parent / ".partial-tree-of-out"
     if leftover:
-        (parent / ".partial-tree-of-out").mkdir()
-        (parent / ".partial-tree-of-out/notes.txt").write_text("keep me")
-        HOLDERS[leftover](parent / ".partial-tree-of-out")
+        stage.mkdir()
+        (stage / "notes.txt").write_text("keep me")
+        HOLDERS[leftover](stage)
 
     out = parent / "out"
     out.mkdir(mode)
     EDITS[edit](out)
+    if leftover and (stage.stat().st_mode ^ parent.stat().st_mode) & stat.S_ISGID:
+        assert not check(out, advice="remove it and try again")
+        return False
+
     is_written = check(out)
     assert is_written or edit != "nothing" or leftover not in (None, "plain")
     return is_written
@@ -121,3 +127,8 @@ for case in itertools.chain(
         print("failed with", case)
         raise
 assert outcomes[True] > 100 and outcomes[False] > 100, outcomes
+
+# The hidden folder's name has room for 238 bytes of OUT's.
+for name, is_accepted in [("a" * 238, True), ("a" * 239, False), (os.fsdecode(b"\xff"), True)]:
+    (HOME / name).mkdir()
+    assert check(HOME / name) == is_accepted
