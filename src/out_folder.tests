@@ -65,3 +65,10 @@ test "a folder that's made private during a run stays private" {
   expect outcome == "its mode would change from 700 to 755, so name a new folder inside it"
   expect mode_of_out() == 0o700 and io.list_names("out").is_empty()
 }
+
+test "an empty folder that someone else owns is refused as theirs" {
+  io.make_folders("out")
+  file_details.chmod("out", 0o777)
+  file_details.chown("out", 1234, none)
+  expect save_one_file(() => {}) == "someone else owns it, so name a new folder inside it"
+}
