@@ -72,3 +72,23 @@ test "an empty folder that someone else owns is refused as theirs" {
   file_details.chown("out", 1234, none)
   expect save_one_file(() => {}) == "someone else owns it, so name a new folder inside it"
 }
+
+test "an empty folder is never refused without advice" {
+  io.make_folders("out")
+  file_details.chmod("out", each(0, 0o300, 0o400, 0o500, 0o600, 0o700, 0o755, 0o777, 0o1777))
+  file_details.chown("out", each(0, 1234), each(0, 50))
+  outcome = save_one_file(() => {})
+  expect outcome == "saved" or outcome.ends_with(", so name a new folder inside it")
+}
+
+test "whoever owns it, a full folder, a file or a link already exists" {
+  io.make_folders("empty")
+  match each(0..3) {
+    0 => io.make_folders("out/mine")
+    1 => io.save("out", "mine")
+    else => file_details.make_symlink("empty", "out")
+  }
+
+  file_details.chown("out", each(0, 1234), none)
+  expect save_one_file(() => {}) == "it already exists"
+}
