@@ -31,6 +31,7 @@ claim never uses files except [
   io.read,
   io.is_same_file,
   out_folder.refuse_new_permissions,
+  out_folder.explain_empty_folder,
   file_trees.save_tree_with,
   TreeWriter.add_file,
 ]
@@ -56,6 +57,7 @@ fn save_dataset(out: Path, wanted: Description) uses files, unix.Process.user {
   // With no clock, no Random and no file to read, each run of a description gives the same files.
   claim never uses files except [
     out_folder.refuse_new_permissions,
+    out_folder.explain_empty_folder,
     file_trees.save_tree_with,
     TreeWriter.add_file,
   ]

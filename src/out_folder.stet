@@ -4,7 +4,7 @@ import file_details
 import file_trees { TreeWriter }
 import io
 import system { OpenFile }
-import unix { FileInfo }
+import unix { FileInfo, Process }
 
 // The folder appears whole or not at all, and never replaces one that has anything in it.
 pub fn save<E>(out: Path, fill: fn(edit TreeWriter) fails E | error.Error | io.Error) {
@@ -21,7 +21,20 @@ pub fn save<E>(out: Path, fill: fn(edit TreeWriter) fails E | error.Error | io.E
 
     // They may have been changed during a long run.
     refuse_new_permissions(out)
-  })
+  }) catch error.Error(e) {
+    if e.code == "exists" { explain_empty_folder(out) }
+    fail e
+  }
+}
+
+// The library only says "it already exists" of an empty folder that it won't replace.
+pub fn explain_empty_folder(out: Path) uses files.read, Process.user {
+  found = file_details.metadata(out, follow: false) else return
+  if found.kind is not :folder { return }
+  names = io.list_names(out) catch io.Error { reason: :denied, .. } { [] }
+  if not names.is_empty() { return }
+  if found.user != Process.user() { refuse("someone else owns it") }
+  if found.mode & 0o500 != 0o500 { refuse("its mode doesn't let you look in it") }
 }
 
 // The dataset is built in a draft folder, which then takes an empty OUT's place. What the draft

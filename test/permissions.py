@@ -71,6 +71,7 @@ HOLDERS = {
 EDITS = {
     "nothing": lambda out: None,
     "another group": lambda out: os.chown(out, -1, STRANGER),
+    "another owner": lambda out: os.chown(out, STRANGER, -1),
     "my group": lambda out: os.chown(out, -1, os.getegid()),
     "access list": lambda out: os.setxattr(out, ACCESS, access_list(7)),
     "reader's access list": lambda out: os.setxattr(out, ACCESS, access_list(5, group=5)),
