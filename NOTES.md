@@ -89,4 +89,6 @@ work out, so it can't check rule 16, and refuses. A new OUT may have such a name
 - The working folder is refused as OUT, since the files could only appear there one at a time.
 - The folder that holds OUT has to exist. An OUT that someone makes during a run is refused.
 - An empty OUT doesn't keep its other extended attributes, such as a `user.` comment.
-- A run that's killed may leave `.partial-tree-of-OUT` beside OUT, which the next run removes.
+- A run that's killed may leave `.partial-tree-of-OUT` beside OUT. The next run into that OUT removes
+  it only if it's still private, isn't a copy and has no file of mine directly in it. Otherwise it
+  stays until I remove it, as README.md explains.

@@ -125,6 +125,25 @@ The permissions are checked before the first file is written and again after the
 them in a run's final moments, while the files are being flushed to the disk, since that isn't seen.
 Only Linux's access lists are seen.
 
+## A stopped run
+The dataset is built beside OUT in a hidden folder, which for `out` is `.partial-tree-of-out`. A run
+that's stopped, as by Ctrl-C, leaves it there, and it can be as large as the dataset.
+
+**The next run that writes the same OUT removes it,** if it's still yours alone and wasn't copied.
+
+**It stays, with no message,** if it has been opened to others, as by `chmod -R g+rX .`, or is a copy,
+as by `cp -a`, since someone may be using it. It also stays if you put a file of your own directly in
+it, or never write that OUT again. Later runs work around it, unless it's someone else's, or would
+pass on a different group, setgid bit or access list than the folder around it. Then they may exit
+with 3 until it's gone.
+
+**To remove it yourself,** check that no run is still writing that OUT and that nobody needs what's
+in it. Then, in the folder that holds OUT:
+
+    rm -rf .partial-tree-of-out
+
+`ls -d .partial-tree-*` lists them all. If OUT's name is over 238 bytes, digits take its place.
+
 ## Paired reads
 Give `reads` a `fragments`, and both ends of each fragment are read. This is examples/paired.json.
 
@@ -257,6 +276,7 @@ running out of memory.
   it, is left alone.
 - That an empty OUT keeps its permissions, and which ones are refused. test/permissions.py tries over
   400 on a real disk, if it's run as root.
+- When a stopped run's hidden folder is removed, and when it stays.
 
 test/audit.py checks every file that the built program writes against a separate, plain model. It
 tries 600 crowded descriptions of one sample, 400 of several samples with bases left to chance, 800

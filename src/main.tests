@@ -130,6 +130,16 @@ test "whatever fails, an empty folder gets a whole dataset or stays empty" with 
   })
 }
 
+test "a file of mine in a stopped run's leftover survives" with scenarios {
+  with_description(small, () => {
+    write_file(".partial-tree-of-out/notes.txt", "keep me\n")
+    if each(false, true) { make_empty_out() }
+    expect run_command("in out") == CommandResult {}
+    expect read_file("out/answers/s.sam") is not none
+    expect read_file(".partial-tree-of-out/notes.txt") == "keep me\n"
+  })
+}
+
 test "two runs into one folder don't mix their files" with scenarios {
   with_description(small, () => {
     if each(false, true) { make_empty_out() }
