@@ -1,14 +1,6 @@
 # Notes
 
 ## Open questions about the spec
-**May a random substitution fall on a base that an insertion or deletion takes up?** The ticket
-leaves out only the bases that the sample's changes substitute, delete or invert. But an insertion or
-deletion also takes up the base that VCF lists beside it, and the part of a repeat that it slides
-over. A substitution that I listed there myself would be refused as an overlap (rule 4), so drawing
-there would break that rule, or rule 14 for some seeds. Those bases are therefore never drawn, and
-don't count as room. This only affects a sample that has an insertion or a deletion. To allow them,
-we'd have to decide how the VCF file lists two changes that share a base.
-
 **Must an empty OUT be accepted if its name is over 238 bytes?** One that's just been made by `mkdir`
 should be. But the hidden folder where the dataset is built then has a name that the program can't
 work out, so it can't check rule 16, and refuses. A new OUT may have such a name.
@@ -68,6 +60,9 @@ work out, so it can't check rule 16, and refuses. A new OUT may have such a name
 - Random substitutions are drawn evenly from the bases that none of the sample's own changes takes
   up. A sample with too few of those is refused when its turn comes, after its changes have been
   checked and before its length is compared with a read's or a fragment's.
+- If a sample asks for any, I'm warned of each of its insertions and deletions that slides left by 10
+  bases or more. The warnings come once the dataset is written, so a run that fails has none. They're
+  in the order of the samples, and from left to right in each.
 - Their positions may all move if I change their number, the reference, or the sample's name or
   changes. Two samples may draw the same position by chance, and then get the same base there.
 - Editing, adding or moving a sample leaves the reference and the other samples as they were. A new
