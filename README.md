@@ -91,6 +91,18 @@ also takes up**: the base that VCF lists beside it, and the part of a repeat tha
 this patient has room for 1,979, and not 1,980. If you ask for more, the description is refused with
 the sample's name and its room.
 
+**Describe an insertion or deletion in a repeat at the repeat's left end,** so that it doesn't slide,
+and the rest of the repeat stays open to random substitutions. With 200 copies of CAG at 101, an
+insertion of `CAGCAG` after 100 is the same change as one after 700, but that one takes up the whole
+repeat. If a sample asks for any random substitutions, each of its changes that slides left by 10
+bases or more gets a line on standard error, once the dataset is written. The exit code is still 0.
+
+    seqfixture: warning: sample patient: the insertion after 700 slides left in a repeat, and so takes up the bases at 100-700; no random substitution can fall there
+
+The change's line in the VCF file shows the left end. Put a deletion `at` POS + 1, or an insertion
+`after` POS with the bases that ALT adds, which may begin at another letter of the unit. If it slides
+to the reference's very start, where VCF lists the base after it, use `at` 1 or `after` 0.
+
 The positions depend on the seed and the sample's name, so each sample gets its own. They stay where
 they are if you edit `reads`, or edit, add or move another sample. They may all move if you change
 their number, the reference or the sample's own changes.
@@ -229,6 +241,11 @@ reads and alignments in memory, except where a file is named.
   - A change runs past the end, changes nothing or deletes the whole reference.
   - It asks for more random substitutions than there are bases that its changes don't take up.
   - It's shorter than a read or, with `fragments`, than twice the longest possible fragment.
+- **Warnings.** A sample that asks for random substitutions is given as many warnings as it has
+  insertions and deletions that could lie 10 or more bases further left, and any other sample is given
+  none. If it asks and gets none, its changes take up no base that's more than 10 from where you put
+  them. No warning is printed until the dataset has been saved. What they say, and that each is
+  printed, is only tested.
 - **The limit.** If a sample's length times the depth is over the limit, the description is refused
   before any base is made or anything is written. The length that's checked is the one that the
   sample would really have. The check refuses nothing else, except perhaps a sample that deletes
@@ -280,6 +297,6 @@ running out of memory.
 
 test/audit.py checks every file that the built program writes against a separate, plain model. It
 tries 600 crowded descriptions of one sample, 400 of several samples with bases left to chance, 800
-with pairs, 400 with random substitutions, and one of 200,000 bases, both single and paired.
-test/limit.sh makes a dataset that's exactly at the limit, if there's 6 GB of free disk. The files
-haven't been tried with samtools or bcftools.
+with pairs, 400 with random substitutions, 1,000 for their warnings, and one of 200,000 bases, both
+single and paired. test/limit.sh makes a dataset that's exactly at the limit, if there's 6 GB of free
+disk. The files haven't been tried with samtools or bcftools.

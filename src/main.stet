@@ -51,7 +51,11 @@ claim before pairs.cut(_, _, sample, sequencing, _) {
 claim before genome.invent(_, _) { samples.refuse_oversized returned _ }
 claim before file_trees.save_tree_with(_, _, _) { samples.refuse_oversized returned _ }
 
-fn save_dataset(out: Path, wanted: Description) uses files, unix.Process.user {
+// A run that fails prints no warning.
+claim before warn(_) { out_folder.save returned _ }
+
+// Returns the samples' warnings.
+fn save_dataset(out: Path, wanted: Description) -> List<Text> uses files, unix.Process.user {
   proved require every sample in wanted.samples { samples.is_within_limit(wanted, sample) }
 
   // With no clock, no Random and no file to read, each run of a description gives the same files.
@@ -81,10 +85,15 @@ fn save_dataset(out: Path, wanted: Description) uses files, unix.Process.user {
   }
 
   reference = genome.invent(wanted.seed, wanted.reference)
+  var warnings = List<Text>()
   out_folder.save(out, tree => {
     add_reference(edit tree, reference)
-    for sample in wanted.samples { add_sample(edit tree, wanted, reference, sample) }
+    for sample in wanted.samples {
+      warnings.append(add_sample(edit tree, wanted, reference, sample))
+    }
   })
+
+  warnings
 }
 
 fn add_reference(edit tree: TreeWriter, reference: Genome) {
@@ -94,7 +103,13 @@ fn add_reference(edit tree: TreeWriter, reference: Genome) {
   add_file(edit tree, "answers/repeats.bed", formats.repeats_bed(reference))
 }
 
-fn add_sample(edit tree: TreeWriter, wanted: Description, reference: Genome, sample: Sample) {
+// Returns the sample's warnings.
+fn add_sample(
+  edit tree: TreeWriter,
+  wanted: Description,
+  reference: Genome,
+  sample: Sample,
+) -> List<Text> {
   // The files are made from the sample as it was described, and from true reads of it.
   claim before formats.fasta(_, bases) {
     any samples.build(_, _, _) returned built {
@@ -143,6 +158,8 @@ fn add_sample(edit tree: TreeWriter, wanted: Description, reference: Genome, sam
     sequenced = samples.sequence(wanted.seed, name, planted.bases, wanted.reads)
     add_unpaired_files(edit tree, name, sequenced, qualities, sam_file)
   }
+
+  samples.warnings(reference.bases, sample, planted)
 }
 
 fn add_unpaired_files(
@@ -233,6 +250,8 @@ fn report(exit_code: u8, message: Str) -> u8 {
   io.report(exit_code, "seqfixture: {system.unquoted_line(message)}")
 }
 
+fn warn(message: Str) { io.print_error("seqfixture: warning: {message}") }
+
 fn main() -> u8 {
   options = cli.read<Options>("seqfixture") catch e { return cli.report(e) }
   source = io.read(options.description.path()) catch e { return report(unreadable, "{e}") }
@@ -240,7 +259,7 @@ fn main() -> u8 {
     wanted = description.parse(source)
     samples.refuse_oversized(wanted)
     refuse_working_folder(options.out.path())
-    save_dataset(options.out.path(), wanted)
+    for warning in save_dataset(options.out.path(), wanted) { warn(warning) }
   } catch e {
     return match e {
       Refusal(refusal) => report(refused, "{options.description.text()}: {refusal.message}")

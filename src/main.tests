@@ -502,3 +502,67 @@ test "the scattered example does what README.md says, and always gives the same 
       == "931372f9206aaa7473318bc45bcd5f571b3c9c6cfa600a313e2f3662940a0906"
   })
 }
+
+// Describes 200 copies of CAG from 101 on.
+fn in_long_repeat(samples: Str) -> Text {
+  """
+    \{"seed": 1, "samples": [{samples}],
+     "reference": \{"length": 1000, "repeats": [\{"at": [101], "unit": "CAG", "copies": 200}]}}
+    """
+}
+
+const at_right_end = `{"type": "insertion", "after": 700, "bases": "CAGCAG"}`
+
+fn warning(sample: Str, change: Str, span: Str) -> Text {
+  taken = "slides left in a repeat, and so takes up the bases at {span}"
+  "seqfixture: warning: sample {sample}: {change} {taken}; no random substitution can fall there\n"
+}
+
+test "a repeat that random substitutions miss is warned of, and its left end avoids that"
+    with scenarios {
+  at_left_end = at_right_end.replace("700", "100")
+  with_description(in_long_repeat(asking_for(100, changes: at_right_end)), () => {
+    write_file("left", in_long_repeat(asking_for(100, changes: at_left_end)))
+    expect run_command("in out")
+      == CommandResult { stderr: warning("patient", "the insertion after 700", "100-700") }
+    expect run_command("left again") == CommandResult {}
+    expect positions_of("substitution", "patient").count(at => at is 101..=700) == 0
+    expect positions_of("substitution", "patient", "again").count(at => at is 101..=700) == 52
+  })
+}
+
+test "a slide of 10 bases is warned of, and one of 9 isn't" with scenarios {
+  (at, stderr) = each((111, warning("patient", "the deletion at 111", "100-111")), (110, ""))
+  source = """
+    \{"seed": 1,
+     "reference": \{"length": 400, "repeats": [\{"at": [100], "unit": "C"},
+                                              \{"at": [101], "unit": "A", "copies": 20}]},
+     "samples": [{asking_for(1, changes: "\{\"type\": \"deletion\", \"at\": {at}, \"length\": 1}")}]}
+    """
+  with_description(source, () => { expect run_command("in out") == CommandResult { stderr } })
+}
+
+test "each sample that asks for random substitutions gets its own warning" with scenarios {
+  family = [("mother", 1), ("control", 0), ("child", 5)]
+  described = family.map(((name, count)) => asking_for(count, name, at_right_end))
+  stderr =
+    ["mother", "child"].map(name => warning(name, "the insertion after 700", "100-700")).join("")
+  with_description(in_long_repeat(described.join(", ")), () => {
+    expect run_command("in out") == CommandResult { stderr }
+  })
+}
+
+test "a run that fails prints no warning" with scenarios {
+  warned = asking_for(1, "mother", at_right_end)
+  with_description("", () => {
+    expect_refusal(
+      in_long_repeat("{warned}, {asking_for(400, changes: at_right_end)}"),
+      "sample patient: random_substitutions is 400, but it has room for 399",
+    )
+
+    write_file("in", in_long_repeat(warned))
+    scenarios.main_host().edit_disk(disk => { disk.syncs_before_failure = 0 })
+    result = run_command("in out")
+    expect result.exit_code == 3 and not result.stderr.contains("warning")
+  })
+}

@@ -199,6 +199,36 @@ fn draw_substitutions(seed: Int, sample: Sample, is_free: [Bool]) -> List<descri
   scatter.choose(edit rng, is_free, count).map(at => :substitution(Substitution { at: at + 1 }))
 }
 
+// A change that slides this far keeps random substitutions out of enough bases to warn of.
+const min_warned_slide = 10
+
+// Returns a line for each change that keeps the sample's random substitutions out of a repeat.
+pub fn warnings(reference: [Base], sample: Sample, planted: Planted) -> List<Text> {
+  proved require variants.has_true_answers(reference, planted)
+  claim result.size
+    == if sample.random_substitutions == 0 {
+      0
+    } else {
+      planted.variants.count(variant => variants.can_slide(reference, variant.change, 10))
+    }
+
+  // With no warning, no change keeps them out of a base that's more than 10 from where it was put.
+  claim if sample.random_substitutions > 0 and result.is_empty() {
+    every variant in planted.variants {
+      every at in 0..reference.size {
+        if variants.takes_up(reference, variant.change, at) {
+          variant.change.splice.start - 10 <= at < variant.change.splice.end + 10
+        }
+      }
+    }
+  }
+
+  if sample.random_substitutions == 0 { return [] }
+  planted.variants.filter(variant => variant.slide() >= min_warned_slide).map(variant => {
+    "sample {sample.name}: {label_of(variant)} {sliding(variant)}; no random substitution can fall there"
+  })
+}
+
 fn plant(reference: [Base], name: Str, changes: [Change]) -> Planted {
   variants.plant(reference, changes) catch Overlap(overlap) {
     fail Refusal { message: "sample {name}: {explain(overlap)}" }
@@ -367,14 +397,23 @@ fn explain(overlap: Overlap) -> Text {
 
 // An overlap may not show in the description, so this says how much more the answer takes up.
 fn label_with_span(variant: Variant) -> Text {
-  splice = variant.change.splice
-  name = "the {variant.change.kind.name} {place(splice.start, splice.end)}"
-  span = place(variant.span_start(), variant.span_end())
-  if variant.reported.start < splice.start {
-    "{name} (which slides left in a repeat, and so takes up the bases {span})"
-  } else if variant.record != splice {
-    "{name} (which is listed with the base beside it, {span})"
+  name = label_of(variant)
+  if variant.slide() > 0 {
+    "{name} (which {sliding(variant)})"
+  } else if variant.record != variant.change.splice {
+    "{name} (which is listed with the base beside it, {span_of(variant)})"
   } else {
     name
   }
+}
+
+fn label_of(variant: Variant) -> Text {
+  splice = variant.change.splice
+  "the {variant.change.kind.name} {place(splice.start, splice.end)}"
+}
+
+fn span_of(variant: Variant) -> Text { place(variant.span_start(), variant.span_end()) }
+
+fn sliding(variant: Variant) -> Text {
+  "slides left in a repeat, and so takes up the bases {span_of(variant)}"
 }

@@ -38,6 +38,9 @@ pub fn Variant.span_start(self) -> Int { @record.start }
 
 pub fn Variant.span_end(self) -> Int { max(@record.end, @change.splice.end) }
 
+// How many bases to the left of where it was described the change is reported.
+pub fn Variant.slide(self) -> Int { @change.splice.start - @reported.start }
+
 spec fn do_overlap(a: Variant, b: Variant) -> Bool {
   a.span_start() < b.span_end() and b.span_start() < a.span_end()
 }
@@ -45,13 +48,21 @@ spec fn do_overlap(a: Variant, b: Variant) -> Bool {
 // Whether a change takes up the reference's base `at`. That's each base that it removes, and for an
 // insertion or a deletion, the base that VCF lists beside it and all those between the two. This
 // doesn't use the spans above, so it would show a slip in them.
-spec fn takes_up(reference: [Base], change: Change, at: Int) -> Bool {
+pub spec fn takes_up(reference: [Base], change: Change, at: Int) -> Bool {
   splice = change.splice
   if change.kind is :substitution | :inversion { return splice.start <= at < splice.end }
 
   at >= 0 and any moved: Splice {
     splices.are_equivalent(reference, moved, splice)
       and (moved.start - 1 <= at < splice.end or (moved.start == 0 and at == moved.end))
+  }
+}
+
+// Whether an insertion or a deletion would do the same at least that many bases further left.
+pub spec fn can_slide(reference: [Base], change: Change, distance: Int) -> Bool {
+  change.kind is :insertion | :deletion and any moved: Splice {
+    splices.are_equivalent(reference, moved, change.splice)
+      and moved.start <= change.splice.start - distance
   }
 }
 

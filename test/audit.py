@@ -103,6 +103,26 @@ def expected_refusal(reference, changes, settings, random_substitutions=0):
         return "too few for a read"
 
 
+def expected_warnings(reference, changes):
+    """Returns the lines for a sample `s` that asks for random substitutions, from left to right."""
+    warnings = []
+    for change in sorted(changes, key=lambda change: as_splice(reference, change)):
+        start, end, bases = as_splice(reference, change)
+        goal = applied(reference, [(start, end, bases)])
+        if change["type"] in ("insertion", "deletion") and any(
+            applied(reference, [(left, left + end - start, goal[left:left + len(bases)])]) == goal
+            for left in range(start - 9)
+        ):
+            taken = taken_up(reference, [change])
+            place = f"after {start}" if bases else f"at {start + 1}" + f"-{end}" * (end > start + 1)
+            warnings.append(
+                f"seqfixture: warning: sample s: the {change['type']} {place} slides left in a repeat,"
+                f" and so takes up the bases at {taken[0] + 1}-{taken[-1] + 1};"
+                " no random substitution can fall there"
+            )
+    return warnings
+
+
 def check_reference(described):
     """Checks the reference and repeats.bed against the description, and returns the reference."""
     chromosome = described.get("name", "chr1")
@@ -335,7 +355,7 @@ def audit(description, reference, changes_by_sample):
             assert result.returncode == 1 and not OUT.exists(), result
             assert f"sample {sample['name']}: " in result.stderr and refusal in result.stderr, result
             return refusal
-    assert result.returncode == 0, result
+    assert result.returncode == 0 and result.stderr == "", result
     written, samples = check_dataset(description)
     assert written == reference
     for (sample, records), changes in zip(samples, changes_by_sample):
@@ -417,6 +437,26 @@ def audit_scattered(seed):
     description["samples"] = [{"name": "s", "changes": by_hand}]
     assert audit(description, reference, [known]) == "made" and written_files() == scattered
     return "made"
+
+
+def audit_warnings(seed):
+    """Tries changes in repeats that are long enough to slide over by about 10 bases."""
+    rng = random.Random(seed)
+    reference = "".join(unit * rng.randint(5, 20) for unit in rng.sample(["A", "T", "AT", "G"], 4))
+    changes = [random_change(rng, len(reference)) for _ in range(rng.randint(1, 4))]
+    count, settings = rng.choice([0, 1, 1, 5]), {"length": 2, "depth": 1}
+    result = generate({
+        "seed": seed,
+        "reference": {"length": len(reference), "repeats": [{"at": [1], "unit": reference}]},
+        "reads": settings,
+        "samples": [{"name": "s", "changes": changes, "random_substitutions": count}],
+    })
+    if expected_refusal(reference, changes, settings, count):
+        assert result.returncode == 1 and "warning" not in result.stderr, result
+        return "refused"
+    warnings = expected_warnings(reference, changes) if count else []
+    assert (result.returncode, result.stdout, result.stderr.splitlines()) == (0, "", warnings), result
+    return len(warnings)
 
 
 def audit_evenness():
@@ -557,6 +597,8 @@ paired = outcomes_of(audit_paired, 800)
 assert paired["made"] > 300 and paired["twice the longest fragment"] > 10, paired
 scattered = outcomes_of(audit_scattered, 400)
 assert scattered["made"] > 150 and scattered["no room"] > 50, scattered
+warned = outcomes_of(audit_warnings, 1000)
+assert warned[0] > 100 and warned[1] > 30 and warned[2] > 0, warned
 audit_evenness()
 audit_large()
 audit_large(fragments={"mean": 350, "sd": 50})

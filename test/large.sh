@@ -40,6 +40,7 @@ room=$(sed -n 's/.*sample s: .* has room for //p' stderr)
 test "$room" -gt 3400000
 test "$room" -lt 3480000
 sed "s/2147483647/$room/" too-many.json > full.json
-"$PROGRAM" full.json full
+"$PROGRAM" full.json full 2> stderr
+tail -n 1 stderr | grep -q 'warning: sample s: the insertion after 4900000 .* 4000000-4900000;'
 test "$(grep -c KIND=substitution full/answers/s.vcf)" = "$room"
 grep -v KIND=substitution full/answers/s.vcf | cmp - out/answers/s.vcf
