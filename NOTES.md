@@ -68,7 +68,8 @@ work out, so it can't check rule 16, and refuses. A new OUT may have such a name
 - Editing, adding or moving a sample leaves the reference and the other samples as they were. A new
   error rate leaves the reads where they were.
 - Each end of a sample has `depth` reads that reach it exactly, which may look like duplicates. About
-  a read's length in from each end, the depth peaks at twice that. README.md says how pairs differ.
+  a read's length in from each end, the depth peaks at about twice that. README.md says how pairs
+  differ.
 - Two pairs are different if they have different names, even if their fragments lie at the same place.
 - The bell curve is cut off at three `sd`, so the lengths' own deviation is about 1% less than `sd`.
 - A read's errors are only wrong letters. No read gains or loses a base.

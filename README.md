@@ -44,7 +44,7 @@ This is examples/demo.json. Positions count the reference's bases from 1, whatev
 | `seed` | Any whole number that fits in 64 signed bits. |
 | `reference` | Its `length`, and optionally its `name` (chr1), `gc_content` (0.5) and `repeats`. |
 | a repeat | A given `unit`, or a random one of `unit_length`, written `copies` times in a row (1) at each position in `at`. One copy of a given unit is a way to fix some bases. A random unit is never a shorter one repeated, such as GG or CACA, but a given one is used as it is. |
-| `reads` | Optional: their `length` (100), the `depth` (10), and the `error_rate` per base (0.01). Every base is in at least `depth` reads, and the mean is about 15% more in a long sample, but up to 100% more in one that's little longer than a read. With `fragments`, the reads are [paired](#paired-reads). |
+| `reads` | Optional: their `length` (100), the `depth` (10), and the `error_rate` per base (0.01). Every base is in at least `depth` reads. With single reads, the mean depth is always less than three times `depth`. It's about 15% more than `depth` in a long sample with reads of 100, and only comes near the bound in one that's little longer than a read. With `fragments`, the reads are [paired](#paired-reads). |
 | `samples` | Each has a `name`, and optionally `changes` and a number of [`random_substitutions`](#random-substitutions) (0). |
 
 | A change's `type` | Its fields |
@@ -251,7 +251,8 @@ reads and alignments in memory, except where a file is named.
   sample would really have. The check refuses nothing else, except perhaps a sample that deletes
   more bases than the reference has.
 - **Reads.** Every read matches its origin apart from its listed errors, and every listed error is
-  real. Every two neighboring bases of a sample are together in at least `depth` reads.
+  real. Every two neighboring bases of a sample are together in at least `depth` reads, and the mean
+  depth of single reads is less than three times `depth`.
 - **Pairs.** Mates are the two ends of one fragment, the left on the + strand and the right on the -
   strand, and its length is within three `sd` of the mean. Each matches its origin as a single read
   does. Every two neighboring bases are together in a read of at least `depth` pairs.
@@ -281,7 +282,7 @@ running out of memory.
 - The text of the VCF, FASTQ, TSV, SAM and BED files, including CIGARs, flags, and NM and SA tags.
 - All that a SAM record says about its pair, and which mate goes in which file.
 - That reads and pairs are scattered and in a random order, and that single reads come from both
-  strands. The mean depth is only tested too, since the proofs put no upper bound on the depth.
+  strands. The usual mean depth is only tested too, and with pairs the proofs put no upper bound on it.
 - That fragments' lengths follow a bell curve, and that placing them doesn't go on forever.
 - That a description without `fragments` gives the files that it always has, and that pairing leaves
   the other files alone.

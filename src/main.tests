@@ -42,6 +42,19 @@ test "writes each sample and its changes" with scenarios {
   })
 }
 
+// Their mean depths are 21.8 and 2.86.
+test "a sample that's little longer than a read can get over twice the depth" with scenarios {
+  (seed, length, depth, count) = each((30, 110, 10, 24), (27, 105, 1, 3))
+  source = """
+    \{"seed": {seed}, "reference": \{"length": {length}}, "reads": \{"depth": {depth}},
+     "samples": [\{"name": "s"}]}
+    """
+  with_description(source, () => {
+    expect run_command("in out") == CommandResult {}
+    expect read_file("out/reads/s.fastq")?.lines().size == 4 * count
+  })
+}
+
 test "a sample that's shorter than a read is refused" with scenarios {
   with_description(
     "",

@@ -80,6 +80,9 @@ pub fn cut(seed: Int, sample_name: Str, sample: [Base], sequencing: Sequencing) 
   require sequencing.length <= sample.size
   claim are_true_reads(sample, sequencing, result)
 
+  // The mean depth is under three times the least.
+  claim result.size * sequencing.length < 3 * sequencing.depth * sample.size
+
   // With two generators, a new error rate leaves the reads where they were.
   var places = seeds.generator(seed, "reads {sample_name}")
   var errors = seeds.generator(seed, "errors {sample_name}")
@@ -88,6 +91,8 @@ pub fn cut(seed: Int, sample_name: Str, sample: [Base], sequencing: Sequencing) 
     invariant every at in 0..sample.size - 1 {
       reads.count(read => spans(read.start, sequencing.length, at)) >= pass
     }
+
+    invariant reads.size * sequencing.length <= pass * (3 * sample.size - 1)
 
     reads.append(tile(edit places, edit errors, sample, sequencing))
   }
@@ -112,11 +117,18 @@ fn tile(
     result.any(read => spans(read.start, sequencing.length, at))
   }
 
+  claim result.size * sequencing.length < 3 * sample.size
+
   length = sequencing.length
   last_start = sample.size - length
   var reads = List<Read>(), start = 0
   loop {
     invariant every at in 0..start { reads.any(read => spans(read.start, length, at)) }
+
+    // Each step but the first and the last is at least half a read.
+    invariant start > 0 or reads.is_empty()
+    invariant reads.size * length
+      <= 2 * start + if start == last_start { 2 * length } else { length }
 
     strand: Strand = if places.below(2) == 0 { :forward } else { :backward }
     reads.push(sequence(edit errors, sample, start, strand, sequencing))

@@ -30,10 +30,19 @@ test "the mean depth is a little above the least, and the reads are shuffled" {
   expect not starts[..20].is_sorted()
 }
 
-test "a short sample's mean depth is up to twice the least" {
+test "the shorter a sample is, the further its mean depth is above the least" {
   (size, low, high) = each((101, 195, 200), (150, 160, 180), (500, 125, 135))
   reads = cut_random(size, Sequencing { length: 100, depth: 100 })
   expect low <= reads.size * 100 / size <= high
+}
+
+test "the mean depth is under three times the least, even where reads are most crowded" {
+  length = each(2, 3, 4, 5, 9, 100)
+  (size, depth) = (length + each(0, 1, 2, 3, length, 5 * length), each(1, 3))
+  sample = bases("A".repeat(size))
+  for seed in 0..100 {
+    expect cut(seed, "s", sample, Sequencing { length, depth }).size * length < 3 * depth * size
+  }
 }
 
 test "a new error rate leaves the reads where they were" {

@@ -318,6 +318,7 @@ def check_sample(chromosome, reference, described, settings):
         for at in spanned:
             depths[at] += 1
     assert min(depths) >= settings["depth"]
+    assert fragments or len(names) * settings["length"] < 3 * settings["depth"] * len(sample)
     return sample, records
 
 
