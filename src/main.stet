@@ -141,6 +141,12 @@ fn add_sample(
       and pairs.are_true_pairs(built.bases, wanted.reads, described, written)
   }
 
+  claim before samples.warnings(_, described, checked) {
+    described == sample
+      and last samples.build(_, _, _) returned built
+      and checked.variants == built.variants
+  }
+
   claim samples.build.calls.size <= 1 and samples.sequence.calls.size <= 1
   claim samples.sequence_pairs.calls.size <= 1
 
