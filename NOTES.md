@@ -5,6 +5,10 @@
 should be. But the hidden folder where the dataset is built then has a name that the program can't
 work out, so it can't check rule 16, and refuses. A new OUT may have such a name.
 
+**Does rule 16 cover a `chmod` of OUT in a run's last moments?** The library flushes the files and
+replaces OUT after the program's last check, so a change made then is lost. Closing that gap would
+mean filling OUT in place, against rule 7, or refusing every empty folder.
+
 ## Rules that must always hold
 1. Applying the listed changes to the reference gives each sample exactly, and that is the sample
    that I described.
@@ -60,11 +64,11 @@ work out, so it can't check rule 16, and refuses. A new OUT may have such a name
 - Random substitutions are drawn evenly from the bases that none of the sample's own changes takes
   up. A sample with too few of those is refused when its turn comes, after its changes have been
   checked and before its length is compared with a read's or a fragment's.
-- If a sample asks for any, I'm warned of each of its insertions and deletions that slides left by 10
-  bases or more. The warnings come once the dataset is written, so a run that fails has none. They're
-  in the order of the samples, and from left to right in each.
 - Their positions may all move if I change their number, the reference, or the sample's name or
   changes. Two samples may draw the same position by chance, and then get the same base there.
+- If a sample asks for random substitutions, I'm warned of each of its insertions and deletions that
+  slides left by 10 bases or more. The warnings come once the dataset is written, so a run that fails
+  has none. They're in the order of the samples, and from left to right in each.
 - Editing, adding or moving a sample leaves the reference and the other samples as they were. A new
   error rate leaves the reads where they were.
 - Each end of a sample has `depth` reads that reach it exactly, which may look like duplicates. About

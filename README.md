@@ -242,7 +242,7 @@ reads and alignments in memory, except where a file is named.
   - It asks for more random substitutions than there are bases that its changes don't take up.
   - It's shorter than a read or, with `fragments`, than twice the longest possible fragment.
 - **Warnings.** A sample that asks for random substitutions is given as many warnings as it has
-  insertions and deletions that could lie 10 or more bases further left, and any other sample is given
+  insertions and deletions that could lie 10 or more bases further left, and any other sample gets
   none. If it asks and gets none, its changes take up no base that's more than 10 from where you put
   them. No warning is printed until the dataset has been saved. What they say, and that each is
   printed, is only tested.
@@ -282,7 +282,8 @@ running out of memory.
 - The text of the VCF, FASTQ, TSV, SAM and BED files, including CIGARs, flags, and NM and SA tags.
 - All that a SAM record says about its pair, and which mate goes in which file.
 - That reads and pairs are scattered and in a random order, and that single reads come from both
-  strands. The usual mean depth is only tested too, and with pairs the proofs put no upper bound on it.
+  strands. The usual mean depth is only tested too, and with pairs the proofs put no upper bound on
+  it.
 - That fragments' lengths follow a bell curve, and that placing them doesn't go on forever.
 - That a description without `fragments` gives the files that it always has, and that pairing leaves
   the other files alone.
