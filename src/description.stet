@@ -52,7 +52,7 @@ pub data Sequencing {
   length: ReadLength = 100,
   depth: Count = 10,
   error_rate: Fraction = 0.01,
-  fragments: Fragments? = none,
+  fragments: FragmentLengths? = none,
 }
   where not (fragments is some(lengths) and lengths.shortest() < length),
     "needs fragments that are as long as a read, even at three sd below their mean"
@@ -61,20 +61,20 @@ pub data Sequencing {
 pub type ReadLength = Int where 2 <= it <= max_position
 
 // The lengths of the fragments whose two ends are read.
-pub data Fragments { mean: Count, sd: Deviation }
+pub data FragmentLengths { mean: Count, sd: Deviation }
 
 pub type Deviation = Int where 0 <= it <= max_position
 
-pub fn Fragments.shortest(self) -> Int { @mean - 3 * @sd }
+pub fn FragmentLengths.shortest(self) -> Int { @mean - 3 * @sd }
 
-pub fn Fragments.longest(self) -> Int { @mean + 3 * @sd }
+pub fn FragmentLengths.longest(self) -> Int { @mean + 3 * @sd }
 
 // It gets the random substitutions as well as its changes.
-pub data Sample { name: Name, changes: List<Change> = [], random_substitutions: Quantity = 0 }
+pub data Sample { name: Name, changes: List<WantedChange> = [], random_substitutions: Quantity = 0 }
 
 pub type Quantity = Int where 0 <= it <= max_position
 
-pub type Change =
+pub type WantedChange =
   | substitution(Substitution)
   | insertion(Insertion)
   | deletion(Section)
@@ -90,7 +90,7 @@ pub data Insertion { after: Gap, bases: Letters? = none, length: Count? = none }
 pub data Section { at: Position, length: Count }
 
 pub Description is Json
-pub Change is Json { tag = :member("type") }
+pub WantedChange is Json { tag = :member("type") }
 
 // A description that's well formed, but asks for something that can't be made.
 pub data Refusal { message: Text }

@@ -1,13 +1,13 @@
 // Chooses where a sample's fragments lie, so that reading their two ends gives the depth.
 import random
-import ./description { Count, Fragments, ReadLength }
+import ./description { Count, FragmentLengths, ReadLength }
 import ./reads { spans }
 
 // Positions count the sample's bases from 0, and a fragment leaves out its `end`.
 pub data Fragment { start: Size, end: Size }
 
 // Whether the fragment is inside the sample, and of an allowed length.
-pub spec fn Fragment.fits(self, sample_size: Int, lengths: Fragments) -> Bool {
+pub spec fn Fragment.fits(self, sample_size: Int, lengths: FragmentLengths) -> Bool {
   @end <= sample_size and lengths.shortest() <= @end - @start <= lengths.longest()
 }
 
@@ -20,7 +20,7 @@ pub spec fn Fragment.is_read_at(self, read_length: Int, at: Int) -> Bool {
 type Placement {
   sample_size: Size,
   read_length: ReadLength,
-  lengths: Fragments,
+  lengths: FragmentLengths,
   fragments: List<Fragment> = [],
   taken: Set<Fragment> = Set(),
 
@@ -37,7 +37,7 @@ pub fn place(
   edit rng: random.Rng,
   sample_size: Size,
   read_length: ReadLength,
-  lengths: Fragments,
+  lengths: FragmentLengths,
   depth: Count,
 ) -> List<Fragment> {
   require read_length <= lengths.shortest(), 2 * lengths.longest() <= sample_size
@@ -118,7 +118,7 @@ fn Placement.fragment_at(self, read_start: Size, length: Size) -> Fragment {
   Fragment { start: end - length, end }
 }
 
-fn random_length(edit rng: random.Rng, lengths: Fragments) -> Size {
+fn random_length(edit rng: random.Rng, lengths: FragmentLengths) -> Size {
   claim lengths.shortest() <= result <= lengths.longest()
 
   loop {

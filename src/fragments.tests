@@ -7,7 +7,7 @@ fn placed(
   depth: Int,
 ) -> List<Fragment> {
   var rng = random.new(seed)
-  place(edit rng, size, read_length, Fragments { mean, sd }, depth)
+  place(edit rng, size, read_length, FragmentLengths { mean, sd }, depth)
 }
 
 // For each base, how many fragments have both it and the next one in a read.

@@ -5,7 +5,7 @@ import file_trees { TreeWriter }
 import io
 import system
 import unix
-import ./description { Description, Fragments, Refusal, Sample }
+import ./description { Description, FragmentLengths, Refusal, Sample }
 import ./formats
 import ./genome { Genome }
 import ./out_folder
@@ -192,7 +192,7 @@ fn add_paired_files(
   edit tree: TreeWriter,
   name: Str,
   sequenced: [Pair],
-  lengths: Fragments,
+  lengths: FragmentLengths,
   qualities: Str,
   sam_file: sam.Writer,
 ) {

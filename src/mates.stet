@@ -1,5 +1,5 @@
 // Works out what a read's SAM records say about the pair that it's in.
-import ./description { Fragments }
+import ./description { FragmentLengths }
 import ./reads { Strand }
 
 const paired_flag = 1
@@ -20,7 +20,7 @@ pub data Primary { strand: Strand, left: Int, right: Int } where left <= right
 pub data Pairing { flags: Int = 0, mate_position: Int? = none, template_length: Int = 0 }
 
 // `own` and `other` are none for a read that's unmapped.
-pub fn pairing(mate: Mate, own: Primary?, other: Primary?, lengths: Fragments) -> Pairing {
+pub fn pairing(mate: Mate, own: Primary?, other: Primary?, lengths: FragmentLengths) -> Pairing {
   var flags = paired_flag + mate.flag
 
   // An unmapped mate is put where this read is.

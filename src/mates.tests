@@ -4,7 +4,7 @@ fn minus(left: Int, right: Int) -> Primary { Primary { strand: :backward, left, 
 
 // Returns each mate's flags, PNEXT and TLEN, for fragments of 24 to 36.
 fn columns(first: Primary?, second: Primary?) -> Text {
-  lengths = Fragments { mean: 30, sd: 2 }
+  lengths = FragmentLengths { mean: 30, sd: 2 }
   both = [pairing(:first, first, second, lengths), pairing(:second, second, first, lengths)]
   both.map(it => "{it.flags} {it.mate_position else 0} {it.template_length}").join(", ")
 }

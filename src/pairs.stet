@@ -1,6 +1,6 @@
 // Reads both ends of each of a sample's fragments.
 import random
-import ./description { Fragments, Sequencing }
+import ./description { FragmentLengths, Sequencing }
 import ./dna { Base }
 import ./fragments { Fragment }
 import ./reads { Read, spans }
@@ -10,7 +10,12 @@ import ./seeds
 pub data Pair { first: Read, second: Read }
 
 // Whether the mates are the two ends of a fragment of an allowed length, and match their origins.
-spec fn is_true_pair(sample: [Base], read_length: Int, lengths: Fragments, pair: Pair) -> Bool {
+spec fn is_true_pair(
+  sample: [Base],
+  read_length: Int,
+  lengths: FragmentLengths,
+  pair: Pair,
+) -> Bool {
   left = if pair.first.strand is :forward { pair.first } else { pair.second }
   right = if pair.first.strand is :forward { pair.second } else { pair.first }
   left.strand is :forward
@@ -32,7 +37,7 @@ spec fn Pair.is_read_at(self, read_length: Int, at: Int) -> Bool {
 pub spec fn are_true_pairs(
   sample: [Base],
   sequencing: Sequencing,
-  lengths: Fragments,
+  lengths: FragmentLengths,
   pairs: [Pair],
 ) -> Bool {
   (every pair in pairs { is_true_pair(sample, sequencing.length, lengths, pair) })
@@ -47,7 +52,7 @@ pub fn cut(
   sample_name: Str,
   sample: [Base],
   sequencing: Sequencing,
-  lengths: Fragments,
+  lengths: FragmentLengths,
 ) -> List<Pair> {
   require sequencing.length <= lengths.shortest(), 2 * lengths.longest() <= sample.size
   claim are_true_pairs(sample, sequencing, lengths, result)
@@ -79,15 +84,15 @@ fn read_ends(
   fragment: Fragment,
   sequencing: Sequencing,
 ) -> Pair {
-  claim every lengths: Fragments {
+  claim every lengths: FragmentLengths {
     if fragment.fits(sample.size, lengths) and sequencing.length <= lengths.shortest() {
       is_true_pair(sample, sequencing.length, lengths, result)
     }
   }
 
-  left = reads.sequence(edit errors, sample, fragment.start, :forward, sequencing)
+  left = reads.cut_one(edit errors, sample, fragment.start, :forward, sequencing)
   right_start = fragment.end - sequencing.length
-  right = reads.sequence(edit errors, sample, right_start, :backward, sequencing)
+  right = reads.cut_one(edit errors, sample, right_start, :backward, sequencing)
   if places.below(2) == 0 {
     Pair { first: left, second: right }
   } else {

@@ -2,7 +2,7 @@ import ./helpers { bases }
 
 fn cut_random(sequencing: Sequencing, mean: Int = 300, sd: Int = 30) -> List<Pair> {
   var rng = random.new(1)
-  cut(1, "s", dna.random_bases(edit rng, 20_000, 0.5), sequencing, Fragments { mean, sd })
+  cut(1, "s", dna.random_bases(edit rng, 20_000, 0.5), sequencing, FragmentLengths { mean, sd })
 }
 
 fn Pair.places(self) -> Text {
@@ -11,7 +11,7 @@ fn Pair.places(self) -> Text {
 
 test "the left end is read forward and the right end backward, and either is mate 1" {
   sequencing = Sequencing { length: 2, depth: 40, error_rate: 0.0 }
-  found = cut(1, "s", bases("AACGTC"), sequencing, Fragments { mean: 3, sd: 0 }).map(pair => {
+  found = cut(1, "s", bases("AACGTC"), sequencing, FragmentLengths { mean: 3, sd: 0 }).map(pair => {
     "{pair.places()} {dna.text(pair.first.bases)} {dna.text(pair.second.bases)}"
   })
 

@@ -131,7 +131,7 @@ fn tile(
       <= 2 * start + if start == last_start { 2 * length } else { length }
 
     strand: Strand = if places.below(2) == 0 { :forward } else { :backward }
-    reads.push(sequence(edit errors, sample, start, strand, sequencing))
+    reads.push(cut_one(edit errors, sample, start, strand, sequencing))
     if start == last_start { return reads }
 
     // The first overlap can be of any size, which puts the passes out of step with each other.
@@ -141,7 +141,7 @@ fn tile(
 }
 
 // It's inline since its loop, which runs for every base, is shorter that way.
-pub inline fn sequence(
+pub inline fn cut_one(
   edit rng: random.Rng,
   sample: [Base],
   start: Size,

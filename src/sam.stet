@@ -1,6 +1,6 @@
 // Writes the true alignments as SAM, so that they can be compared with an aligner's.
 import ./alignments { Alignment, Layout }
-import ./description { Fragments }
+import ./description { FragmentLengths }
 import ./dna
 import ./genome { Genome }
 import ./mates { Pairing, Primary }
@@ -43,7 +43,7 @@ pub fn Writer.records(self, name: Str, read: Read) -> Text {
   @lines(name, read, @layout.align(read), Pairing {})
 }
 
-pub fn Writer.pair_records(self, name: Str, pair: Pair, lengths: Fragments) -> Text {
+pub fn Writer.pair_records(self, name: Str, pair: Pair, lengths: FragmentLengths) -> Text {
   first = @layout.align(pair.first)
   second = @layout.align(pair.second)
   of_first = mates.pairing(:first, primary(first), primary(second), lengths)

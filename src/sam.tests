@@ -21,7 +21,7 @@ fn pair_columns(first: Read, second: Read) -> List<Text> {
   changes = [change(:inversion, 5, 8, "GTT"), change(:insertion, 0, 0, "AAA")]
   planted = variants.plant(reference.bases, changes)
   writer = Writer(reference, "s", planted.variants, "555")
-  records = writer.pair_records("r", Pair { first, second }, Fragments { mean: 5, sd: 0 })
+  records = writer.pair_records("r", Pair { first, second }, FragmentLengths { mean: 5, sd: 0 })
   records.lines().map(line => line.split('\t').list()[1..10].join(" "))
 }
 

@@ -1,6 +1,6 @@
 // Builds a sample from its description, or explains why that can't be done.
 import ./description {
-  Description, Fragments, Insertion, Refusal, Sample, Sequencing, Substitution,
+  Description, FragmentLengths, Insertion, Refusal, Sample, Sequencing, Substitution, WantedChange,
 }
 import ./dna { Base }
 import ./genome { Genome }
@@ -12,7 +12,7 @@ import ./splices { Splice }
 import ./variants { Change, Overlap, Planted, Variant }
 
 // Whether a change is the one that the description asks for, where positions count from 1.
-spec fn is_as_wanted(reference: [Base], wanted: description.Change, change: Change) -> Bool {
+spec fn is_as_wanted(reference: [Base], wanted: WantedChange, change: Change) -> Bool {
   Splice { start, end, bases } = change.splice
   if end > reference.size { return false }
   match wanted {
@@ -40,7 +40,7 @@ spec fn is_as_wanted(reference: [Base], wanted: description.Change, change: Chan
 }
 
 // Whether a change is inside the reference, makes a difference to it, and leaves some of it.
-spec fn is_possible(reference: [Base], wanted: description.Change) -> Bool {
+spec fn is_possible(reference: [Base], wanted: WantedChange) -> Bool {
   match wanted {
     :substitution(substitution) => substitution.at <= reference.size
       and not (substitution.base is some(letter)
@@ -58,7 +58,7 @@ spec fn is_possible(reference: [Base], wanted: description.Change) -> Bool {
 }
 
 // Whether the sample has each of these changes and no other, and the right answers.
-spec fn has_just(reference: [Base], changes: [description.Change], planted: Planted) -> Bool {
+spec fn has_just(reference: [Base], changes: [WantedChange], planted: Planted) -> Bool {
   variants.has_true_answers(reference, planted)
     and planted.variants.size == changes.size
     and (every wanted in changes {
@@ -70,7 +70,7 @@ spec fn has_just(reference: [Base], changes: [description.Change], planted: Plan
 }
 
 // Whether these are that many substitutions with no base given, each at a different position.
-spec fn are_scattered(drawn: [description.Change], count: Int) -> Bool {
+spec fn are_scattered(drawn: [WantedChange], count: Int) -> Bool {
   drawn.size == count and every j in 0..drawn.size {
     drawn[j] is :substitution(later)
       and later.base is none
@@ -80,7 +80,7 @@ spec fn are_scattered(drawn: [description.Change], count: Int) -> Bool {
 
 // Whether the sample has just the changes that were listed and its number of random substitutions.
 pub spec fn is_as_described(reference: [Base], sample: Sample, planted: Planted) -> Bool {
-  any drawn: [description.Change] {
+  any drawn: [WantedChange] {
     are_scattered(drawn, sample.random_substitutions)
       and has_just(reference, sample.changes + drawn, planted)
   }
@@ -90,7 +90,7 @@ pub spec fn is_as_described(reference: [Base], sample: Sample, planted: Planted)
 const max_length_times_depth = 1_000_000_000
 
 // How long a sample comes out, if it can be built at all.
-spec fn built_length(reference_length: Int, changes: [description.Change]) -> Int {
+spec fn built_length(reference_length: Int, changes: [WantedChange]) -> Int {
   reference_length - changes.sum(deleted_length) + changes.sum(inserted_length)
 }
 
@@ -127,15 +127,15 @@ pub fn refuse_oversized(wanted: Description) {
 
 // The changes haven't been checked yet. Deletions take away the whole reference at most, so that
 // an impossible one can't hide a huge insertion, whose bases would be made before it was refused.
-fn length_after_changes(reference_length: Size, changes: [description.Change]) -> Int {
+fn length_after_changes(reference_length: Size, changes: [WantedChange]) -> Int {
   max(reference_length - changes.sum(deleted_length), 0) + changes.sum(inserted_length)
 }
 
-fn deleted_length(wanted: description.Change) -> Size {
+fn deleted_length(wanted: WantedChange) -> Size {
   if wanted is :deletion(section) { section.length } else { 0 }
 }
 
-fn inserted_length(wanted: description.Change) -> Size {
+fn inserted_length(wanted: WantedChange) -> Size {
   :insertion(insertion) = wanted else return 0
   insertion.bases?.size else insertion.length else panic("it has one or the other")
 }
@@ -178,7 +178,7 @@ pub fn build(seed: Int, reference: Genome, sample: Sample) -> Planted {
 }
 
 // Returns the sample's random substitutions, as the description might have listed them.
-fn draw_substitutions(seed: Int, sample: Sample, is_free: [Bool]) -> List<description.Change> {
+fn draw_substitutions(seed: Int, sample: Sample, is_free: [Bool]) -> List<WantedChange> {
   claim fails == (sample.random_substitutions > is_free.count(free => free))
   claim if succeeds { are_scattered(result, sample.random_substitutions) }
   claim if succeeds {
@@ -237,7 +237,7 @@ fn plant(reference: [Base], name: Str, changes: [Change]) -> Planted {
 
 proof fn all_are_planted(
   reference: [Base],
-  wanted: [description.Change],
+  wanted: [WantedChange],
   changes: [Change],
   planted: Planted,
 ) {
@@ -248,7 +248,7 @@ proof fn all_are_planted(
   claim has_just(reference, wanted, planted)
 }
 
-proof fn lengths_are_as_wanted(reference: [Base], wanted: [description.Change], changes: [Change]) {
+proof fn lengths_are_as_wanted(reference: [Base], wanted: [WantedChange], changes: [Change]) {
   require changes.size == wanted.size
   require every i, change in changes { is_as_wanted(reference, wanted[i], change) }
   claim changes.sum(change => change.splice.bases.size)
@@ -260,12 +260,7 @@ proof fn lengths_are_as_wanted(reference: [Base], wanted: [description.Change], 
   }
 }
 
-fn resolve_all(
-  seed: Int,
-  reference: Genome,
-  name: Str,
-  listed: [description.Change],
-) -> List<Change> {
+fn resolve_all(seed: Int, reference: Genome, name: Str, listed: [WantedChange]) -> List<Change> {
   claim succeeds == every wanted in listed { is_possible(reference.bases, wanted) }
   claim if succeeds {
     result.size == listed.size
@@ -301,7 +296,7 @@ pub fn sequence_pairs(
   name: Str,
   bases: [Base],
   sequencing: Sequencing,
-  lengths: Fragments,
+  lengths: FragmentLengths,
 ) -> List<Pair> {
   require sequencing.fragments == lengths
   claim fails == (bases.size < 2 * (lengths.mean + 3 * lengths.sd))
@@ -325,7 +320,7 @@ table Problem     | text: Str {
 
 // Works out a change's bases. Random ones depend on the position and not on the sample, so that
 // samples can share a change.
-fn resolve(seed: Int, reference: Genome, wanted: description.Change) -> Change {
+fn resolve(seed: Int, reference: Genome, wanted: WantedChange) -> Change {
   claim succeeds == is_possible(reference.bases, wanted)
   claim if succeeds { is_as_wanted(reference.bases, wanted, result) }
   claim if succeeds { result.fits(reference.bases.size) }
@@ -347,7 +342,7 @@ fn resolve(seed: Int, reference: Genome, wanted: description.Change) -> Change {
   change
 }
 
-fn kind_of(wanted: description.Change) -> variants.Kind {
+fn kind_of(wanted: WantedChange) -> variants.Kind {
   match wanted {
     :substitution(_) => :substitution
     :insertion(_) => :insertion
@@ -357,7 +352,7 @@ fn kind_of(wanted: description.Change) -> variants.Kind {
 }
 
 // Returns the start and the end of the bases that a change replaces, counting from 0.
-fn stretch_of(wanted: description.Change) -> (Size, Size) {
+fn stretch_of(wanted: WantedChange) -> (Size, Size) {
   match wanted {
     :substitution(substitution) => (substitution.at - 1, substitution.at)
     :insertion(insertion) => (insertion.after, insertion.after)
@@ -377,7 +372,7 @@ fn inserted_bases(seed: Int, insertion: Insertion, gc_content: F64) -> List<Base
   dna.random_bases(edit rng, insertion.length else panic("it has one or the other"), gc_content)
 }
 
-fn label(wanted: description.Change) -> Text {
+fn label(wanted: WantedChange) -> Text {
   (start, end) = stretch_of(wanted)
   "the {kind_of(wanted).name} {place(start, end)}"
 }

@@ -3,7 +3,7 @@ import ./helpers { bases }
 
 fn sample_of(changes: Str, name: Str = "s", random_substitutions: Int = 0) -> Text {
   reference = Genome { name: "chr1", gc_content: 0.5, bases: bases("GCAAAAATCG"), stretches: [] }
-  listed = json.decode_strict<List<description.Change>>("[{changes}]")
+  listed = json.decode_strict<List<WantedChange>>("[{changes}]")
   dna.text(build(7, reference, Sample { name, changes: listed, random_substitutions }).bases)
 }
 
