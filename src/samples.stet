@@ -1,9 +1,10 @@
 // Builds a sample from its description, or explains why that can't be done.
 import ./description {
-  Description, FragmentLengths, Insertion, Refusal, Sample, Sequencing, Substitution, WantedChange,
+  Description, FragmentLengths, Insertion, Sample, Sequencing, Substitution, WantedChange,
 }
 import ./dna { Base }
 import ./genome { Genome }
+import ./messages { Problem }
 import ./pairs { Pair }
 import ./reads { Read }
 import ./scatter
@@ -117,10 +118,7 @@ pub fn refuse_oversized(wanted: Description) {
 
     // The product itself might not fit in an Int.
     if length > max_length_times_depth / depth {
-      product = "its length of {length} times the depth of {depth}"
-      fail Refusal {
-        message: "sample {sample.name}: {product} is over the limit of {max_length_times_depth}",
-      }
+      fail messages.over_the_limit(sample.name, length, depth, max_length_times_depth)
     }
   }
 }
@@ -189,11 +187,7 @@ fn draw_substitutions(seed: Int, sample: Sample, is_free: [Bool]) -> List<Wanted
 
   count = sample.random_substitutions
   room = is_free.count(free => free)
-  if count > room {
-    fail Refusal {
-      message: "sample {sample.name}: random_substitutions is {count}, but it has room for {room}",
-    }
-  }
+  if count > room { fail messages.too_little_room(sample.name, count, room) }
 
   var rng = seeds.generator(seed, "scatter {sample.name}")
   scatter.choose(edit rng, is_free, count).map(at => :substitution(Substitution { at: at + 1 }))
@@ -224,14 +218,14 @@ pub fn warnings(reference: [Base], sample: Sample, planted: Planted) -> List<Tex
   }
 
   if sample.random_substitutions == 0 { return [] }
-  planted.variants.filter(variant => variant.slide() >= min_warned_slide).map(variant => {
-    "sample {sample.name}: {label_of(variant)} {sliding(variant)}; no random substitution can fall there"
-  })
+  planted.variants
+    .filter(variant => variant.slide() >= min_warned_slide)
+    .map(variant => { messages.slide_warning(sample.name, variant) })
 }
 
 fn plant(reference: [Base], name: Str, changes: [Change]) -> Planted {
   variants.plant(reference, changes) catch Overlap(overlap) {
-    fail Refusal { message: "sample {name}: {explain(overlap)}" }
+    fail messages.overlapping_changes(name, overlap)
   }
 }
 
@@ -270,7 +264,8 @@ fn resolve_all(seed: Int, reference: Genome, name: Str, listed: [WantedChange]) 
   var changes = List<Change>()
   for wanted in listed {
     changes.push(resolve(seed, reference, wanted) catch problem {
-      fail Refusal { message: "sample {name}: {label(wanted)} {problem.text}" }
+      (start, end) = stretch_of(wanted)
+      fail messages.impossible_change(name, kind_of(wanted), start, end, problem)
     })
   }
 
@@ -282,10 +277,7 @@ pub fn sequence(seed: Int, name: Str, bases: [Base], sequencing: Sequencing) -> 
   claim if succeeds { reads.are_true_reads(bases, sequencing, result) }
 
   if bases.size < sequencing.length {
-    size = bases.size.with_noun("base", "bases")
-    fail Refusal {
-      message: "sample {name}: it has {size}, too few for a read of {sequencing.length}",
-    }
+    fail messages.too_short_for_reads(name, bases.size, sequencing.length)
   }
 
   reads.cut(seed, name, bases, sequencing)
@@ -303,19 +295,10 @@ pub fn sequence_pairs(
   claim if succeeds { pairs.are_true_pairs(bases, sequencing, lengths, result) }
 
   if bases.size < 2 * lengths.longest() {
-    size = bases.size.with_noun("base", "bases")
-    fail Refusal {
-      message: "sample {name}: it has {size}, less than twice the longest fragment of {lengths.longest()}",
-    }
+    fail messages.too_short_for_fragments(name, bases.size, lengths.longest())
   }
 
   pairs.cut(seed, name, bases, sequencing, lengths)
-}
-
-table Problem     | text: Str {
-  past_the_end    | "goes past the end of the reference"
-  changes_nothing | "changes nothing, since the reference already reads that way"
-  leaves_nothing  | "leaves no bases"
 }
 
 // Works out a change's bases. Random ones depend on the position and not on the sample, so that
@@ -370,45 +353,4 @@ fn inserted_bases(seed: Int, insertion: Insertion, gc_content: F64) -> List<Base
   if insertion.bases is some(letters) { return description.to_bases(letters) }
   var rng = seeds.generator(seed, "insertion {insertion.after}")
   dna.random_bases(edit rng, insertion.length else panic("it has one or the other"), gc_content)
-}
-
-fn label(wanted: WantedChange) -> Text {
-  (start, end) = stretch_of(wanted)
-  "the {kind_of(wanted).name} {place(start, end)}"
-}
-
-// Words a stretch as the description counts, from 1.
-fn place(start: Int, end: Int) -> Text {
-  match end - start {
-    0 => "after {start}"
-    1 => "at {end}"
-    else => "at {start + 1}-{end}"
-  }
-}
-
-fn explain(overlap: Overlap) -> Text {
-  "{label_with_span(overlap.first)} overlaps {label_with_span(overlap.second)}"
-}
-
-// An overlap may not show in the description, so this says how much more the answer takes up.
-fn label_with_span(variant: Variant) -> Text {
-  name = label_of(variant)
-  if variant.slide() > 0 {
-    "{name} (which {sliding(variant)})"
-  } else if variant.record != variant.change.splice {
-    "{name} (which is listed with the base beside it, {span_of(variant)})"
-  } else {
-    name
-  }
-}
-
-fn label_of(variant: Variant) -> Text {
-  splice = variant.change.splice
-  "the {variant.change.kind.name} {place(splice.start, splice.end)}"
-}
-
-fn span_of(variant: Variant) -> Text { place(variant.span_start(), variant.span_end()) }
-
-fn sliding(variant: Variant) -> Text {
-  "slides left in a repeat, and so takes up the bases {span_of(variant)}"
 }

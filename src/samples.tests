@@ -1,4 +1,5 @@
 import json
+import ./description { Refusal }
 import ./helpers { bases }
 
 fn sample_of(changes: Str, name: Str = "s", random_substitutions: Int = 0) -> Text {
