@@ -13,6 +13,7 @@ import ./pairs { Pair }
 import ./reads { Read }
 import ./sam
 import ./samples
+import ./size_limit
 
 // Invents a small genome and samples of it, and writes their reads with the exact answers.
 data Options {
@@ -40,7 +41,8 @@ claim before file_trees.save_tree_with(_, options, _) {
   not options.replace_target and options.durable and not file_trees.save_tree_with called
 }
 
-// No sample, as it really came out, is read to a depth that's over the limit.
+// No sample, as it really came out, is read to a depth that's over the limit. The number is
+// spelled out on purpose, so that a slip in size_limit.stet would break these proofs.
 claim before reads.cut(_, _, sample, sequencing) { sample.size * sequencing.depth <= 1_000_000_000 }
 
 claim before pairs.cut(_, _, sample, sequencing, _) {
@@ -48,15 +50,15 @@ claim before pairs.cut(_, _, sample, sequencing, _) {
 }
 
 // The limit is checked before any bases are made, and before the disk is touched.
-claim before genome.invent(_, _) { samples.refuse_oversized returned _ }
-claim before file_trees.save_tree_with(_, _, _) { samples.refuse_oversized returned _ }
+claim before genome.invent(_, _) { size_limit.refuse_oversized returned _ }
+claim before file_trees.save_tree_with(_, _, _) { size_limit.refuse_oversized returned _ }
 
 // A run that fails prints no warning.
 claim before warn(_) { out_folder.save returned _ }
 
 // Returns the samples' warnings.
 fn save_dataset(out: Path, wanted: Description) -> List<Text> uses files, unix.Process.user {
-  proved require every sample in wanted.samples { samples.is_within_limit(wanted, sample) }
+  proved require every sample in wanted.samples { size_limit.is_within_limit(wanted, sample) }
 
   // With no clock, no Random and no file to read, each run of a description gives the same files.
   claim never uses files except [
@@ -263,7 +265,7 @@ fn main() -> u8 {
   source = io.read(options.description.path()) catch e { return report(unreadable, "{e}") }
   {
     wanted = description.parse(source)
-    samples.refuse_oversized(wanted)
+    size_limit.refuse_oversized(wanted)
     refuse_working_folder(options.out.path())
     for warning in save_dataset(options.out.path(), wanted) { warn(warning) }
   } catch e {
