@@ -13,6 +13,7 @@ import ./pairs { Pair }
 import ./reads { Read }
 import ./sam
 import ./samples
+import ./sequencer
 import ./size_limit
 
 // Invents a small genome and samples of it, and writes their reads with the exact answers.
@@ -149,8 +150,8 @@ fn add_sample(
       and checked.variants == built.variants
   }
 
-  claim samples.build.calls.size <= 1 and samples.sequence.calls.size <= 1
-  claim samples.sequence_pairs.calls.size <= 1
+  claim samples.build.calls.size <= 1 and sequencer.all_reads.calls.size <= 1
+  claim sequencer.all_pairs.calls.size <= 1
 
   name = sample.name
   planted = samples.build(wanted.seed, reference, sample)
@@ -160,10 +161,10 @@ fn add_sample(
   qualities = formats.qualities(wanted.reads.length, wanted.reads.error_rate)
   sam_file = sam.Writer(reference, name, planted.variants, qualities)
   if wanted.reads.fragments is some(lengths) {
-    sequenced = samples.sequence_pairs(wanted.seed, name, planted.bases, wanted.reads, lengths)
+    sequenced = sequencer.all_pairs(wanted.seed, name, planted.bases, wanted.reads, lengths)
     add_paired_files(edit tree, name, sequenced, lengths, qualities, sam_file)
   } else {
-    sequenced = samples.sequence(wanted.seed, name, planted.bases, wanted.reads)
+    sequenced = sequencer.all_reads(wanted.seed, name, planted.bases, wanted.reads)
     add_unpaired_files(edit tree, name, sequenced, qualities, sam_file)
   }
 

@@ -1,10 +1,8 @@
 // Builds a sample from its description, or explains why that can't be done.
-import ./description { FragmentLengths, Sample, Sequencing, Substitution, WantedChange }
+import ./description { Sample, Substitution, WantedChange }
 import ./dna { Base }
 import ./genome { Genome }
 import ./messages
-import ./pairs { Pair }
-import ./reads { Read }
 import ./resolver { is_as_wanted, is_possible, resolve_all }
 import ./scatter
 import ./seeds
@@ -154,33 +152,4 @@ proof fn lengths_are_as_wanted(reference: [Base], wanted: [WantedChange], change
   if not changes.is_empty() {
     lengths_are_as_wanted(reference, wanted[..wanted.size - 1], changes[..changes.size - 1])
   }
-}
-
-pub fn sequence(seed: Int, name: Str, bases: [Base], sequencing: Sequencing) -> List<Read> {
-  claim fails == (bases.size < sequencing.length)
-  claim if succeeds { reads.are_true_reads(bases, sequencing, result) }
-
-  if bases.size < sequencing.length {
-    fail messages.too_short_for_reads(name, bases.size, sequencing.length)
-  }
-
-  reads.cut(seed, name, bases, sequencing)
-}
-
-pub fn sequence_pairs(
-  seed: Int,
-  name: Str,
-  bases: [Base],
-  sequencing: Sequencing,
-  lengths: FragmentLengths,
-) -> List<Pair> {
-  require sequencing.fragments == lengths
-  claim fails == (bases.size < 2 * (lengths.mean + 3 * lengths.sd))
-  claim if succeeds { pairs.are_true_pairs(bases, sequencing, lengths, result) }
-
-  if bases.size < 2 * lengths.longest() {
-    fail messages.too_short_for_fragments(name, bases.size, lengths.longest())
-  }
-
-  pairs.cut(seed, name, bases, sequencing, lengths)
 }
