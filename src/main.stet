@@ -15,6 +15,7 @@ import ./sam
 import ./samples
 import ./sequencer
 import ./size_limit
+import ./warnings
 
 // Invents a small genome and samples of it, and writes their reads with the exact answers.
 data Options {
@@ -88,15 +89,15 @@ fn save_dataset(out: Path, wanted: Description) -> List<Text> uses files, unix.P
   }
 
   reference = genome.invent(wanted.seed, wanted.reference)
-  var warnings = List<Text>()
+  var found = List<Text>()
   out_folder.save(out, tree => {
     add_reference(edit tree, reference)
     for sample in wanted.samples {
-      warnings.append(add_sample(edit tree, wanted, reference, sample))
+      found.append(add_sample(edit tree, wanted, reference, sample))
     }
   })
 
-  warnings
+  found
 }
 
 fn add_reference(edit tree: TreeWriter, reference: Genome) {
@@ -144,7 +145,7 @@ fn add_sample(
       and pairs.are_true_pairs(built.bases, wanted.reads, described, written)
   }
 
-  claim before samples.warnings(_, described, checked) {
+  claim before warnings.for_sample(_, described, checked) {
     described == sample
       and last samples.build(_, _, _) returned built
       and checked.variants == built.variants
@@ -168,7 +169,7 @@ fn add_sample(
     add_unpaired_files(edit tree, name, sequenced, qualities, sam_file)
   }
 
-  samples.warnings(reference.bases, sample, planted)
+  warnings.for_sample(reference.bases, sample, planted)
 }
 
 fn add_unpaired_files(

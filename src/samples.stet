@@ -7,36 +7,7 @@ import ./resolver { is_as_wanted, is_possible, resolve_all }
 import ./scatter
 import ./seeds
 import ./size_limit { built_length, deleted_length, inserted_length }
-import ./variants { Change, Overlap, Planted, Variant }
-
-// Whether the sample has each of these changes and no other, and the right answers.
-spec fn has_just(reference: [Base], changes: [WantedChange], planted: Planted) -> Bool {
-  variants.has_true_answers(reference, planted)
-    and planted.variants.size == changes.size
-    and (every wanted in changes {
-      any variant in planted.variants { is_as_wanted(reference, wanted, variant.change) }
-    })
-    and every variant in planted.variants {
-      any wanted in changes { is_as_wanted(reference, wanted, variant.change) }
-    }
-}
-
-// Whether these are that many substitutions with no base given, each at a different position.
-spec fn are_scattered(drawn: [WantedChange], count: Int) -> Bool {
-  drawn.size == count and every j in 0..drawn.size {
-    drawn[j] is :substitution(later)
-      and later.base is none
-      and every i in 0..j { drawn[i] is :substitution(earlier) and earlier.at < later.at }
-  }
-}
-
-// Whether the sample has just the changes that were listed and its number of random substitutions.
-pub spec fn is_as_described(reference: [Base], sample: Sample, planted: Planted) -> Bool {
-  any drawn: [WantedChange] {
-    are_scattered(drawn, sample.random_substitutions)
-      and has_just(reference, sample.changes + drawn, planted)
-  }
-}
+import ./variants { Change, Overlap, Planted }
 
 pub fn build(seed: Int, reference: Genome, sample: Sample) -> Planted {
   claim if succeeds { is_as_described(reference.bases, sample, result) }
@@ -93,39 +64,38 @@ fn draw_substitutions(seed: Int, sample: Sample, is_free: [Bool]) -> List<Wanted
   scatter.choose(edit rng, is_free, count).map(at => :substitution(Substitution { at: at + 1 }))
 }
 
-// A change that slides this far keeps random substitutions out of enough bases to warn of.
-const min_warned_slide = 10
-
-// Returns a line for each change that keeps the sample's random substitutions out of a repeat.
-pub fn warnings(reference: [Base], sample: Sample, planted: Planted) -> List<Text> {
-  proved require variants.has_true_answers(reference, planted)
-  claim result.size
-    == if sample.random_substitutions == 0 {
-      0
-    } else {
-      planted.variants.count(variant => variants.can_slide(reference, variant.change, 10))
-    }
-
-  // With no warning, no change keeps them out of a base that's more than 10 from where it was put.
-  claim if sample.random_substitutions > 0 and result.is_empty() {
-    every variant in planted.variants {
-      every at in 0..reference.size {
-        if variants.takes_up(reference, variant.change, at) {
-          variant.change.splice.start - 10 <= at < variant.change.splice.end + 10
-        }
-      }
-    }
-  }
-
-  if sample.random_substitutions == 0 { return [] }
-  planted.variants
-    .filter(variant => variant.slide() >= min_warned_slide)
-    .map(variant => { messages.slide_warning(sample.name, variant) })
-}
-
 fn plant(reference: [Base], name: Str, changes: [Change]) -> Planted {
   variants.plant(reference, changes) catch Overlap(overlap) {
     fail messages.overlapping_changes(name, overlap)
+  }
+}
+
+// Whether the sample has each of these changes and no other, and the right answers.
+spec fn has_just(reference: [Base], changes: [WantedChange], planted: Planted) -> Bool {
+  variants.has_true_answers(reference, planted)
+    and planted.variants.size == changes.size
+    and (every wanted in changes {
+      any variant in planted.variants { is_as_wanted(reference, wanted, variant.change) }
+    })
+    and every variant in planted.variants {
+      any wanted in changes { is_as_wanted(reference, wanted, variant.change) }
+    }
+}
+
+// Whether these are that many substitutions with no base given, each at a different position.
+spec fn are_scattered(drawn: [WantedChange], count: Int) -> Bool {
+  drawn.size == count and every j in 0..drawn.size {
+    drawn[j] is :substitution(later)
+      and later.base is none
+      and every i in 0..j { drawn[i] is :substitution(earlier) and earlier.at < later.at }
+  }
+}
+
+// Whether the sample has just the changes that were listed and its number of random substitutions.
+pub spec fn is_as_described(reference: [Base], sample: Sample, planted: Planted) -> Bool {
+  any drawn: [WantedChange] {
+    are_scattered(drawn, sample.random_substitutions)
+      and has_just(reference, sample.changes + drawn, planted)
   }
 }
 
