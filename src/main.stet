@@ -1,6 +1,5 @@
 // seqfixture DESCRIPTION OUT
 import cli
-import error
 import file_trees { TreeWriter }
 import io
 import system
@@ -247,15 +246,6 @@ fn add_pairs(
 
 fn add_file(edit tree: TreeWriter, name: Str, text: Str) { tree.add_file(name, add => add(text)) }
 
-// A dataset takes an empty folder's place, so the user's shell would be left in one that's gone.
-fn refuse_working_folder(out: Path) {
-  // A run from a folder that the user may not look in, as after sudo, can still write elsewhere.
-  is_working_folder = io.is_same_file(out, ".") catch io.Error { reason: :denied, .. } { false }
-  if is_working_folder {
-    fail error.other("it's the working folder, so name a new one inside it")
-  }
-}
-
 fn report(exit_code: u8, message: Str) -> u8 {
   io.report(exit_code, "seqfixture: {system.unquoted_line(message)}")
 }
@@ -268,7 +258,7 @@ fn main() -> u8 {
   {
     wanted = description.parse(source)
     size_limit.refuse_oversized(wanted)
-    refuse_working_folder(options.out.path())
+    out_folder.refuse_working_folder(options.out.path())
     for warning in save_dataset(options.out.path(), wanted) { warn(warning) }
   } catch e {
     return match e {

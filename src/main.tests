@@ -120,14 +120,6 @@ test "a folder that has anything in it is left alone" with scenarios {
   })
 }
 
-test "a working folder that can't be looked in doesn't stop a run"
-    with Fs, Disk, FileInfo, FileControl = system.FakeDisk.new() {
-  io.make_folders("/empty")
-  Fs.denied = ["."]
-  expect io.is_same_file("/empty", ".") fails io.Error { reason: :denied, .. }
-  expect refuse_working_folder("/empty") succeeds
-}
-
 fn make_empty_out() {
   scenarios.main_host().edit_disk(disk => { disk.folders["out"] = true })
 }

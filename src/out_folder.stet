@@ -1,10 +1,19 @@
-// Saves the dataset as OUT, without changing who may use a folder that's already there.
+// Checks OUT and saves the dataset as it, without changing who may use a folder that's there.
 import error
 import file_details
 import file_trees { TreeWriter }
 import io
 import system { OpenFile }
 import unix { FileInfo, Process }
+
+// A dataset takes an empty folder's place, so the user's shell would be left in one that's gone.
+pub fn refuse_working_folder(out: Path) {
+  // A run from a folder that the user may not look in, as after sudo, can still write elsewhere.
+  is_working_folder = io.is_same_file(out, ".") catch io.Error { reason: :denied, .. } { false }
+  if is_working_folder {
+    fail error.other("it's the working folder, so name a new one inside it")
+  }
+}
 
 // The folder appears whole or not at all, and never replaces one that has anything in it.
 pub fn save<E>(out: Path, fill: fn(edit TreeWriter) fails E | error.Error | io.Error) {

@@ -3,6 +3,13 @@ import unix { FakeProcess, FileControl, Process }
 
 with Fs, Disk, FileInfo, FileControl = FakeDisk.new(), Process = FakeProcess.new()
 
+test "a working folder that can't be looked in doesn't stop a run" {
+  io.make_folders("/empty")
+  Fs.denied = ["."]
+  expect io.is_same_file("/empty", ".") fails io.Error { reason: :denied, .. }
+  expect refuse_working_folder("/empty") succeeds
+}
+
 fn save_one_file(meanwhile: fn() fails io.Error) -> Text {
   save("out", tree => {
     tree.add_file("a", add => add("text"))
