@@ -1,5 +1,4 @@
-// Makes a dataset, and says what goes in each of its files. formats.stet and sam.stet have the
-// text.
+// Makes a dataset, and lays out its files. Their text comes from formats.stet and sam.stet.
 import file_trees { TreeWriter }
 import unix
 import ./description { Description, FragmentLengths, Sample }
@@ -89,13 +88,13 @@ fn add_sample(
       and listed == built.variants
   }
 
-  claim before add_reads(_, _, _, written, _) {
+  claim before add_records<Read>(_, _, _, written, _) {
     last samples.build(_, _, _) returned built
       and wanted.reads.fragments is none
       and reads.are_true_reads(built.bases, wanted.reads, written)
   }
 
-  claim before add_pairs(_, _, _, written, _) {
+  claim before add_records<Pair>(_, _, _, written, _) {
     last samples.build(_, _, _) returned built
       and wanted.reads.fragments is some(described)
       and pairs.are_true_pairs(built.bases, wanted.reads, described, written)
@@ -135,15 +134,15 @@ fn add_unpaired_files(
   qualities: Str,
   sam_file: sam.Writer,
 ) {
-  add_reads(edit tree, "reads/{name}.fastq", "", sequenced, (index, read) => {
+  add_records(edit tree, "reads/{name}.fastq", "", sequenced, (index, read) => {
     formats.fastq_record(formats.read_name(name, index), read, qualities)
   })
 
-  add_reads(edit tree, "answers/{name}.tsv", formats.origins_header, sequenced, (index, read) => {
+  add_records(edit tree, "answers/{name}.tsv", formats.origins_header, sequenced, (index, read) => {
     formats.origin_line(formats.read_name(name, index), read)
   })
 
-  add_reads(edit tree, "answers/{name}.sam", sam_file.header(), sequenced, (index, read) => {
+  add_records(edit tree, "answers/{name}.sam", sam_file.header(), sequenced, (index, read) => {
     sam_file.records(formats.read_name(name, index), read)
   })
 }
@@ -156,48 +155,35 @@ fn add_paired_files(
   qualities: Str,
   sam_file: sam.Writer,
 ) {
-  add_pairs(edit tree, "reads/{name}_R1.fastq", "", sequenced, (index, pair) => {
+  add_records(edit tree, "reads/{name}_R1.fastq", "", sequenced, (index, pair) => {
     formats.fastq_record(formats.read_name(name, index), pair.first, qualities)
   })
 
-  add_pairs(edit tree, "reads/{name}_R2.fastq", "", sequenced, (index, pair) => {
+  add_records(edit tree, "reads/{name}_R2.fastq", "", sequenced, (index, pair) => {
     formats.fastq_record(formats.read_name(name, index), pair.second, qualities)
   })
 
   header = formats.pair_origins_header
-  add_pairs(edit tree, "answers/{name}.tsv", header, sequenced, (index, pair) => {
+  add_records(edit tree, "answers/{name}.tsv", header, sequenced, (index, pair) => {
     formats.pair_origin_lines(formats.read_name(name, index), pair)
   })
 
-  add_pairs(edit tree, "answers/{name}.sam", sam_file.header(), sequenced, (index, pair) => {
+  add_records(edit tree, "answers/{name}.sam", sam_file.header(), sequenced, (index, pair) => {
     sam_file.pair_records(formats.read_name(name, index), pair, lengths)
   })
 }
 
-// These are the large files, so they're written a read at a time.
-fn add_reads(
+// These are the large files, so they're written a read or a pair at a time.
+fn add_records<T>(
   edit tree: TreeWriter,
   name: Str,
   header: Str,
-  sequenced: [Read],
-  record: fn(Int, Read) -> Text,
+  sequenced: [T],
+  record: fn(Int, T) -> Text,
 ) {
   tree.add_file(name, add => {
     add(header)
     for index, read in sequenced { add(record(index, read)) }
-  })
-}
-
-fn add_pairs(
-  edit tree: TreeWriter,
-  name: Str,
-  header: Str,
-  sequenced: [Pair],
-  record: fn(Int, Pair) -> Text,
-) {
-  tree.add_file(name, add => {
-    add(header)
-    for index, pair in sequenced { add(record(index, pair)) }
   })
 }
 
