@@ -1,7 +1,7 @@
 // Makes a dataset, and lays out its files. Their text comes from formats.stet and sam.stet.
 import file_trees { TreeWriter }
 import unix
-import ./description { Description, FragmentLengths, Sample }
+import ./description { Description, FragmentLengths }
 import ./formats
 import ./genome { Genome }
 import ./out_folder
@@ -11,6 +11,7 @@ import ./sam
 import ./samples
 import ./sequencer
 import ./size_limit
+import ./variants { Planted }
 import ./warnings
 
 // Makes the dataset, saves it as `out` and returns the samples' warnings.
@@ -36,23 +37,46 @@ pub fn make(out: Path, wanted: Description) -> List<Text> uses files, unix.Proce
       and written.stretches == invented.stretches
   }
 
-  claim before add_sample(_, described, built_on, sample) {
-    described.reads == wanted.reads
-      and wanted.samples.has(sample)
+  claim before samples.build(_, built_on, sample) {
+    wanted.samples.has(sample)
       and last genome.invent(_, _) returned invented
       and built_on.bases == invented.bases
   }
 
+  // A sample's files and warnings all come from one build of it, which is as it was described.
+  claim before add_fasta_and_vcf(_, listed_on, name, written) {
+    last samples.build(_, built_on, sample) returned built
+      and listed_on.bases == built_on.bases
+      and name == sample.name
+      and written == built
+      and samples.is_as_described(listed_on.bases, sample, written)
+  }
+
+  claim before cut_and_add_reads(_, described, aligned_to, name, sequenced) {
+    last add_fasta_and_vcf(_, listed_on, name, sequenced) returned _
+      and aligned_to.bases == listed_on.bases
+      and described.reads == wanted.reads
+  }
+
+  claim before warnings.for_sample(_, sample, checked) {
+    last samples.build(_, _, sample) returned built
+      and checked == built
+      and add_fasta_and_vcf(_, _, sample.name, checked) returned _
+  }
+
   reference = genome.invent(wanted.seed, wanted.reference)
-  var found = List<Text>()
+  var all_warnings = List<Text>()
   out_folder.save(out, tree => {
     add_reference(edit tree, reference)
     for sample in wanted.samples {
-      found.append(add_sample(edit tree, wanted, reference, sample))
+      planted = samples.build(wanted.seed, reference, sample)
+      add_fasta_and_vcf(edit tree, reference, sample.name, planted)
+      cut_and_add_reads(edit tree, wanted, reference, sample.name, planted)
+      all_warnings.append(warnings.for_sample(reference.bases, sample, planted))
     }
   })
 
-  found
+  all_warnings
 }
 
 fn add_reference(edit tree: TreeWriter, reference: Genome) {
@@ -62,57 +86,39 @@ fn add_reference(edit tree: TreeWriter, reference: Genome) {
   add_file(edit tree, "answers/repeats.bed", formats.repeats_bed(reference))
 }
 
-// Returns the sample's warnings.
-fn add_sample(
+fn add_fasta_and_vcf(edit tree: TreeWriter, reference: Genome, name: Str, planted: Planted) {
+  claim before formats.fasta(_, bases) { bases == planted.bases }
+  claim before formats.vcf(listed_on, _, listed) {
+    listed_on.bases == reference.bases and listed == planted.variants
+  }
+
+  add_file(edit tree, "answers/{name}.fa", formats.fasta(name, planted.bases))
+  add_file(edit tree, "answers/{name}.vcf", formats.vcf(reference, name, planted.variants))
+}
+
+fn cut_and_add_reads(
   edit tree: TreeWriter,
   wanted: Description,
   reference: Genome,
-  sample: Sample,
-) -> List<Text> {
-  // The files are made from the sample as it was described, and from true reads of it.
-  claim before formats.fasta(_, bases) {
-    any samples.build(_, _, _) returned built {
-      samples.is_as_described(reference.bases, sample, built) and bases == built.bases
-    }
-  }
-
-  claim before formats.vcf(listed_on, _, listed) {
-    listed_on.bases == reference.bases
-      and last samples.build(_, _, _) returned built
-      and listed == built.variants
-  }
-
+  name: Str,
+  planted: Planted,
+) {
+  proved require variants.has_true_answers(reference.bases, planted)
   claim before sam.Writer.new(aligned_to, _, listed, _) {
-    aligned_to.bases == reference.bases
-      and last samples.build(_, _, _) returned built
-      and listed == built.variants
+    aligned_to.bases == reference.bases and listed == planted.variants
   }
 
+  // The files are made from true reads of the sample, which are cut just once.
   claim before add_records<Read>(_, _, _, written, _) {
-    last samples.build(_, _, _) returned built
-      and wanted.reads.fragments is none
-      and reads.are_true_reads(built.bases, wanted.reads, written)
+    wanted.reads.fragments is none and reads.are_true_reads(planted.bases, wanted.reads, written)
   }
 
   claim before add_records<Pair>(_, _, _, written, _) {
-    last samples.build(_, _, _) returned built
-      and wanted.reads.fragments is some(described)
-      and pairs.are_true_pairs(built.bases, wanted.reads, described, written)
+    wanted.reads.fragments is some(described)
+      and pairs.are_true_pairs(planted.bases, wanted.reads, described, written)
   }
 
-  claim before warnings.for_sample(_, described, checked) {
-    described == sample
-      and last samples.build(_, _, _) returned built
-      and checked.variants == built.variants
-  }
-
-  claim samples.build.calls.size <= 1 and sequencer.all_reads.calls.size <= 1
-  claim sequencer.all_pairs.calls.size <= 1
-
-  name = sample.name
-  planted = samples.build(wanted.seed, reference, sample)
-  add_file(edit tree, "answers/{name}.fa", formats.fasta(name, planted.bases))
-  add_file(edit tree, "answers/{name}.vcf", formats.vcf(reference, name, planted.variants))
+  claim sequencer.all_reads.calls.size <= 1 and sequencer.all_pairs.calls.size <= 1
 
   qualities = formats.qualities(wanted.reads.length, wanted.reads.error_rate)
   sam_file = sam.Writer(reference, name, planted.variants, qualities)
@@ -123,8 +129,6 @@ fn add_sample(
     sequenced = sequencer.all_reads(wanted.seed, name, planted.bases, wanted.reads)
     add_unpaired_files(edit tree, name, sequenced, qualities, sam_file)
   }
-
-  warnings.for_sample(reference.bases, sample, planted)
 }
 
 fn add_unpaired_files(
