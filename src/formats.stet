@@ -85,16 +85,20 @@ pub fn fastq_record(name: Str, read: Read, base_qualities: Str) -> Text {
 pub const origins_header = "read\tstart\tend\tstrand\terrors\n"
 pub const pair_origins_header = "read\tstart\tend\tstrand\terrors\tmate\n"
 
+pub fn origin_line(name: Str, read: Read) -> Text { origin_columns(name, read) + "\n" }
+
 pub fn pair_origin_lines(name: Str, pair: Pair) -> Text {
-  origin_line(name, pair.first, "\t1") + origin_line(name, pair.second, "\t2")
+  origin_columns(name, pair.first) + "\t1\n" + origin_columns(name, pair.second) + "\t2\n"
 }
 
 // Positions count from 1, and `end` is the last base. An error's position is along the read.
-pub fn origin_line(name: Str, read: Read, mate_column: Str = "") -> Text {
-  errors = read.errors.map(error => {
-    "{error.offset + 1}:{Char(error.original.letter)}>{Char(error.reported.letter)}"
-  })
+fn origin_columns(name: Str, read: Read) -> Text {
+  var text = "{name}\t{read.start + 1}\t{read.end()}\t{read.strand.sign}\t"
+  if read.errors.is_empty() { text.push('.') }
+  for index, error in read.errors {
+    if index > 0 { text.push(',') }
+    text.add("{error.offset + 1}:{Char(error.original.letter)}>{Char(error.reported.letter)}")
+  }
 
-  listed = if errors.is_empty() { "." } else { errors.join(",") }
-  "{name}\t{read.start + 1}\t{read.end()}\t{read.strand.sign}\t{listed}{mate_column}\n"
+  text
 }

@@ -16,3 +16,10 @@ test "a read and its origin" {
   expect origin_line("s.1", read) == "s.1\t10\t13\t-\t1:C>A,4:G>T\n"
   expect origin_line("s.1", Read { ..read, strand: :forward, errors: [] }) == "s.1\t10\t13\t+\t.\n"
 }
+
+test "a pair's origins end in the mate's number" {
+  first = Read { start: 9, strand: :backward, bases: bases("ACGT"), errors: [] }
+  second = Read { start: 2, strand: :forward, bases: bases("GGCA"), errors: [] }
+  expect pair_origin_lines("s.1", Pair { first, second })
+    == "s.1\t10\t13\t-\t.\t1\ns.1\t3\t6\t+\t.\t2\n"
+}
