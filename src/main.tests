@@ -4,6 +4,7 @@ import sha256
 import server/scenarios {
   CommandResult, check_all_or_nothing, check_concurrent, read_file, run_command, write_file,
 }
+import ./helpers { describe, describe_fragments, describe_sample }
 
 const small: Str = embed "../test/small.json"
 
@@ -45,10 +46,7 @@ test "writes each sample and its changes" with scenarios {
 // Their mean depths are 21.8 and 2.86.
 test "a sample that's little longer than a read can get over twice the depth" with scenarios {
   (seed, length, depth, count) = each((30, 110, 10, 24), (27, 105, 1, 3))
-  source = """
-    \{"seed": {seed}, "reference": \{"length": {length}}, "reads": \{"depth": {depth}},
-     "samples": [\{"name": "s"}]}
-    """
+  source = describe(seed, length, depth: depth, samples: [describe_sample("s")])
   with_description(source, () => {
     expect run_command("in out") == CommandResult {}
     expect read_file("out/reads/s.fastq")?.lines().size == 4 * count
@@ -186,15 +184,7 @@ test "editing one sample leaves the reference and the other samples as they were
   })
 }
 
-// Describes ten copies of a unit from 201 on, and a sample that has these changes.
-fn repeat_description(seed: Int, gc_content: F64, unit: Str, changes: Str) -> Text {
-  """
-    \{"seed": {seed},
-     "reference": \{"length": 400, "gc_content": {gc_content},
-                   "repeats": [\{"at": [201], {unit}, "copies": 10}]},
-     "samples": [\{"name": "patient", "changes": [{changes}]}]}
-    """
-}
+const random_two_letters = `{"at": [201], "unit_length": 2, "copies": 10}`
 
 fn written_reference() -> Text {
   fasta = read_file("out/reference.fa") else panic("no reference")
@@ -202,12 +192,15 @@ fn written_reference() -> Text {
 }
 
 // In a run of one letter, the deletion would slide onto the substitution.
-const substitution_and_deletion =
-  `{"type": "substitution", "at": 205}, {"type": "deletion", "at": 215, "length": 1}`
+const substitution_and_deletion = [
+  `{"type": "substitution", "at": 205}`,
+  `{"type": "deletion", "at": 215, "length": 1}`,
+]
 
 // People keep descriptions in place of datasets, so a unit that's drawn again has to stay as it is.
 test "a random unit of two letters isn't one letter twice" with scenarios {
-  source = repeat_description(5, 0.5, `"unit_length": 2`, substitution_and_deletion)
+  patient = describe_sample("patient", substitution_and_deletion)
+  source = describe(seed: 5, length: 400, repeats: [random_two_letters], samples: [patient])
   with_description(source, () => {
     expect run_command("in out") == CommandResult {}
     expect written_reference()[200..220] == "TG".repeat(10)
@@ -215,8 +208,10 @@ test "a random unit of two letters isn't one letter twice" with scenarios {
 }
 
 test "a random unit of four letters isn't two letters twice" with scenarios {
-  changes = `{"type": "substitution", "at": 205}, {"type": "deletion", "at": 235, "length": 2}`
-  with_description(repeat_description(28, 0.5, `"unit_length": 4`, changes), () => {
+  repeat = `{"at": [201], "unit_length": 4, "copies": 10}`
+  changes = [`{"type": "substitution", "at": 205}`, `{"type": "deletion", "at": 235, "length": 2}`]
+  patient = describe_sample("patient", changes)
+  with_description(describe(seed: 28, length: 400, repeats: [repeat], samples: [patient]), () => {
     expect run_command("in out") == CommandResult {}
     expect written_reference()[200..240] == "TGAC".repeat(10)
   })
@@ -225,21 +220,23 @@ test "a random unit of four letters isn't two letters twice" with scenarios {
 test "at a gc_content of 0 or 1, a unit of two letters is its own reverse complement"
     with scenarios {
   (seed, gc_content) = each((5, 0.0), (6, 1.0))
-  inversion = `{"type": "inversion", "at": 201, "length": 2}`
+  patient = describe_sample("patient", [`{"type": "inversion", "at": 201, "length": 2}`])
   with_description(
     "",
     () => expect_refusal(
-      repeat_description(seed, gc_content, `"unit_length": 2`, inversion),
+      describe(seed, length: 400, gc_content, repeats: [random_two_letters], samples: [patient]),
       "sample patient: the inversion at 201-202 changes nothing, since the reference already reads that way",
     ),
   )
 }
 
 test "a unit that's spelled out is used as given" with scenarios {
+  repeat = `{"at": [201], "unit": "GG", "copies": 10}`
+  patient = describe_sample("patient", substitution_and_deletion)
   with_description(
     "",
     () => expect_refusal(
-      repeat_description(5, 0.5, `"unit": "GG"`, substitution_and_deletion),
+      describe(seed: 5, length: 400, repeats: [repeat], samples: [patient]),
       "sample patient: the deletion at 215 (which slides left in a repeat, and so takes up the bases at 200-215) overlaps the substitution at 205",
     ),
   )
@@ -250,27 +247,20 @@ fn over_the_limit(name: Str, length: Int, depth: Int) -> Text {
 }
 
 test "a slip in the depth is refused" with scenarios {
-  source = """
-    \{"seed": 1, "reference": \{"length": 2000}, "reads": \{"depth": 30000000},
-     "samples": [\{"name": "patient"}]}
-    """
+  source = describe(seed: 1, length: 2000, depth: 30_000_000, samples: [describe_sample("patient")])
   with_description("", () => expect_refusal(source, over_the_limit("patient", 2000, 30_000_000)))
 }
 
 test "a sample one base over the limit is refused, before one at the limit is made" with scenarios {
-  source = """
-    \{"seed": 1, "reference": \{"length": 1000}, "reads": \{"depth": 1000000}, "samples": [
-      \{"name": "control"},
-      \{"name": "longer", "changes": [\{"type": "insertion", "after": 500, "bases": "A"}]}]}
-    """
+  longer = describe_sample("longer", [`{"type": "insertion", "after": 500, "bases": "A"}`])
+  source =
+    describe(seed: 1, length: 1000, depth: 1_000_000, samples: [describe_sample("control"), longer])
   with_description("", () => expect_refusal(source, over_the_limit("longer", 1001, 1_000_000)))
 }
 
 test "a slip in an insertion's length is refused" with scenarios {
-  source = """
-    \{"seed": 1, "reference": \{"length": 1000}, "samples": [
-      \{"name": "expanded", "changes": [\{"type": "insertion", "after": 500, "length": 2000000000}]}]}
-    """
+  insertion = `{"type": "insertion", "after": 500, "length": 2000000000}`
+  source = describe(seed: 1, length: 1000, samples: [describe_sample("expanded", [insertion])])
   with_description("", () => expect_refusal(source, over_the_limit("expanded", 2_000_001_000, 10)))
 }
 
@@ -336,26 +326,12 @@ test "pairing changes only the reads, and one sample's pairs don't affect anothe
   })
 }
 
-fn paired_description(
-  length: Int,
-  depth: Int,
-  mean: Int,
-  sd: Int,
-  samples: Str = `{"name": "patient"}`,
-) -> Text {
-  """
-    \{"seed": 7, "reference": \{"length": {length}},
-     "reads": \{"length": 100, "depth": {depth}, "fragments": \{"mean": {mean}, "sd": {sd}}},
-     "samples": [{samples}]}
-    """
-}
-
 test "large changes give split reads, unmapped mates and mates on one strand" with scenarios {
-  sample = """
-    \{"name": "patient", "changes": [\{"type": "insertion", "after": 2000, "length": 1000},
-                                    \{"type": "inversion", "at": 5001, "length": 800}]}
-    """
-  with_description(paired_description(8000, 10, 300, 30, sample), () => {
+  insertion = `{"type": "insertion", "after": 2000, "length": 1000}`
+  inversion = `{"type": "inversion", "at": 5001, "length": 800}`
+  patient = describe_sample("patient", [insertion, inversion])
+  lengths = describe_fragments(mean: 300, sd: 30)
+  with_description(describe(seed: 7, length: 8000, fragments: lengths, samples: [patient]), () => {
     expect run_command("in out") == CommandResult {}
     records = read_file("out/answers/patient.sam") else panic("no SAM")
     flags = records.lines()[3..].map(line => number_in(line, 1))
@@ -367,38 +343,42 @@ test "large changes give split reads, unmapped mates and mates on one strand" wi
 }
 
 test "a sample may be just twice the longest fragment, after its changes" with scenarios {
-  grown = `{"name": "grown", "changes": [{"type": "insertion", "after": 300, "length": 1}]}`
-  source = each(paired_description(320, 10, 130, 10), paired_description(599, 1, 300, 0, grown))
+  patient = describe_sample("patient")
+  grown = describe_sample("grown", [`{"type": "insertion", "after": 300, "length": 1}`])
+  up_to_160 = describe_fragments(mean: 130, sd: 10)
+  exactly_300 = describe_fragments(mean: 300, sd: 0)
+  source = each(
+    describe(seed: 7, length: 320, depth: 10, fragments: up_to_160, samples: [patient]),
+    describe(seed: 7, length: 599, depth: 1, fragments: exactly_300, samples: [grown]),
+  )
   with_description(source, () => { expect run_command("in out") == CommandResult {} })
 }
 
 test "fragments that can't be made are refused, and the limit still holds" with scenarios {
-  trimmed = `{"name": "trimmed", "changes": [{"type": "deletion", "at": 400, "length": 1}]}`
+  (control, patient) = (describe_sample("control"), describe_sample("patient"))
+  trimmed = describe_sample("trimmed", [`{"type": "deletion", "at": 400, "length": 1}`])
+  usual = describe_fragments(mean: 300, sd: 30)
+  too_short = describe_fragments(mean: 129, sd: 10)
+  negative_sd = describe_fragments(mean: 300, sd: -1)
   (source, message) = each(
     (
-      paired_description(2000, 10, 129, 10),
+      describe(seed: 7, length: 2000, fragments: too_short, samples: [patient]),
       "\"reads\": needs fragments that are as long as a read, even at three sd below their mean",
     ),
     (
-      paired_description(780, 10, 300, 30, `{"name": "control"}, ` + trimmed),
+      describe(seed: 7, length: 780, fragments: usual, samples: [control, trimmed]),
       "sample trimmed: it has 779 bases, less than twice the longest fragment of 390",
     ),
-    (paired_description(2000, 10, 300, -1), "\"reads.fragments.sd\": must be 0 to 2147483647"),
-    (paired_description(1001, 1_000_000, 300, 30), over_the_limit("patient", 1001, 1_000_000)),
+    (
+      describe(seed: 7, length: 2000, fragments: negative_sd, samples: [patient]),
+      "\"reads.fragments.sd\": must be 0 to 2147483647",
+    ),
+    (
+      describe(seed: 7, length: 1001, depth: 1_000_000, fragments: usual, samples: [patient]),
+      over_the_limit("patient", 1001, 1_000_000),
+    ),
   )
   with_description("", () => expect_refusal(source, message))
-}
-
-fn scattered_description(length: Int, samples: Str, sequencing: Str = "") -> Text {
-  """
-    \{"seed": 7, "reference": \{"length": {length}}, "reads": \{{sequencing}}, "samples": [{samples}]}
-    """
-}
-
-fn asking_for(count: Int, name: Str = "patient", changes: Str = "") -> Text {
-  """
-    \{"name": "{name}", "changes": [{changes}], "random_substitutions": {count}}
-    """
 }
 
 // Returns the POS of each change of this kind in the sample's VCF file.
@@ -409,7 +389,8 @@ fn positions_of(kind: Str, sample: Str, folder: Str = "out") -> List<Int> {
 
 test "a sample gets the random substitutions that it asks for, and another gets none"
     with scenarios {
-  with_description(scattered_description(2000, `{"name": "control"}, ` + asking_for(50)), () => {
+  both = [describe_sample("control"), describe_sample("patient", random_substitutions: 50)]
+  with_description(describe(seed: 7, length: 2000, samples: both), () => {
     expect run_command("in out") == CommandResult {}
     expect positions_of("substitution", "patient").size == 50
     expect positions_of("substitution", "control") == []
@@ -417,7 +398,8 @@ test "a sample gets the random substitutions that it asks for, and another gets 
 }
 
 test "random substitutions can take every base" with scenarios {
-  with_description(scattered_description(200, asking_for(200)), () => {
+  patient = describe_sample("patient", random_substitutions: 200)
+  with_description(describe(seed: 7, length: 200, samples: [patient]), () => {
     expect run_command("in out") == CommandResult {}
     reference = written_reference()
     fasta = read_file("out/answers/patient.fa") else panic("no sample")
@@ -427,12 +409,14 @@ test "random substitutions can take every base" with scenarios {
   })
 }
 
-const substitution_and_inversion =
-  `{"type": "substitution", "at": 10}, {"type": "inversion", "at": 101, "length": 30}`
+const substitution_and_inversion = [
+  `{"type": "substitution", "at": 10}`,
+  `{"type": "inversion", "at": 101, "length": 30}`,
+]
 
 test "random substitutions can take every base that the changes leave" with scenarios {
-  sample = asking_for(169, changes: substitution_and_inversion)
-  with_description(scattered_description(200, sample), () => {
+  patient = describe_sample("patient", substitution_and_inversion, random_substitutions: 169)
+  with_description(describe(seed: 7, length: 200, samples: [patient]), () => {
     expect run_command("in out") == CommandResult {}
     expect positions_of("substitution", "patient")
       == List.filled_by(200, i => i + 1).filter(at => at is not 101..=130)
@@ -441,34 +425,49 @@ test "random substitutions can take every base that the changes leave" with scen
 }
 
 test "too many random substitutions are refused, and so are fewer than none" with scenarios {
-  (length, described, message) = each(
+  (length, described, message): (Int, List<Text>, Str) = each(
     (
       200,
-      `{"name": "control"}, ` + asking_for(201, "crowded"),
+      [describe_sample("control"), describe_sample("crowded", random_substitutions: 201)],
       "sample crowded: random_substitutions is 201, but it has room for 200",
     ),
     (
       200,
-      asking_for(170, changes: substitution_and_inversion),
+      [describe_sample("patient", substitution_and_inversion, random_substitutions: 170)],
       "sample patient: random_substitutions is 170, but it has room for 169",
     ),
     (
       2000,
-      asking_for(2001),
+      [describe_sample("patient", random_substitutions: 2001)],
       "sample patient: random_substitutions is 2001, but it has room for 2000",
     ),
-    (2000, asking_for(-1), "\"samples[0].random_substitutions\": must be 0 to 2147483647"),
+    (
+      2000,
+      [describe_sample("patient", random_substitutions: -1)],
+      "\"samples[0].random_substitutions\": must be 0 to 2147483647",
+    ),
   )
-  with_description("", () => expect_refusal(scattered_description(length, described), message))
+  with_description("", () => expect_refusal(describe(seed: 7, length, samples: described), message))
 }
 
 test "each sample gets its own positions, which other samples and the reads don't move"
     with scenarios {
-  family = [asking_for(0, "control"), asking_for(40, "mother"), asking_for(40, "child")]
-  edited = [asking_for(40, "child"), asking_for(5, "father"), asking_for(41, "mother")]
-  both_ends = `"length": 100, "depth": 10, "fragments": {"mean": 300, "sd": 30}`
-  with_description(scattered_description(8000, family.join(", "), both_ends), () => {
-    write_file("edited", scattered_description(8000, edited.join(", "), `"length": 70, "depth": 1`))
+  family = [
+    describe_sample("control", random_substitutions: 0),
+    describe_sample("mother", random_substitutions: 40),
+    describe_sample("child", random_substitutions: 40),
+  ]
+  edited = [
+    describe_sample("child", random_substitutions: 40),
+    describe_sample("father", random_substitutions: 5),
+    describe_sample("mother", random_substitutions: 41),
+  ]
+  lengths = describe_fragments(mean: 300, sd: 30)
+  with_description(describe(seed: 7, length: 8000, fragments: lengths, samples: family), () => {
+    write_file(
+      "edited",
+      describe(seed: 7, length: 8000, read_length: 70, depth: 1, samples: edited),
+    )
     expect run_command("in out") == CommandResult {}
     expect run_command("edited again") == CommandResult {}
     (mother, child) =
@@ -508,14 +507,7 @@ test "the scattered example does what README.md says, and always gives the same 
   })
 }
 
-// Describes 200 copies of CAG from 101 on.
-fn in_long_repeat(samples: Str) -> Text {
-  """
-    \{"seed": 1, "samples": [{samples}],
-     "reference": \{"length": 1000, "repeats": [\{"at": [101], "unit": "CAG", "copies": 200}]}}
-    """
-}
-
+const long_repeat = `{"at": [101], "unit": "CAG", "copies": 200}`
 const at_right_end = `{"type": "insertion", "after": 700, "bases": "CAGCAG"}`
 
 fn warning(sample: Str, change: Str, span: Str) -> Text {
@@ -526,46 +518,53 @@ fn warning(sample: Str, change: Str, span: Str) -> Text {
 test "a repeat that random substitutions miss is warned of, and its left end avoids that"
     with scenarios {
   at_left_end = at_right_end.replace("700", "100")
-  with_description(in_long_repeat(asking_for(100, changes: at_right_end)), () => {
-    write_file("left", in_long_repeat(asking_for(100, changes: at_left_end)))
-    expect run_command("in out")
-      == CommandResult { stderr: warning("patient", "the insertion after 700", "100-700") }
-    expect run_command("left again") == CommandResult {}
-    expect positions_of("substitution", "patient").count(at => at is 101..=700) == 0
-    expect positions_of("substitution", "patient", "again").count(at => at is 101..=700) == 52
-  })
+  right = describe_sample("patient", [at_right_end], random_substitutions: 100)
+  left = describe_sample("patient", [at_left_end], random_substitutions: 100)
+  with_description(
+    describe(seed: 1, length: 1000, repeats: [long_repeat], samples: [right]),
+    () => {
+      write_file("left", describe(seed: 1, length: 1000, repeats: [long_repeat], samples: [left]))
+      expect run_command("in out")
+        == CommandResult { stderr: warning("patient", "the insertion after 700", "100-700") }
+      expect run_command("left again") == CommandResult {}
+      expect positions_of("substitution", "patient").count(at => at is 101..=700) == 0
+      expect positions_of("substitution", "patient", "again").count(at => at is 101..=700) == 52
+    },
+  )
 }
 
 test "a slide of 10 bases is warned of, and one of 9 isn't" with scenarios {
   (at, stderr) = each((111, warning("patient", "the deletion at 111", "100-111")), (110, ""))
-  source = """
-    \{"seed": 1,
-     "reference": \{"length": 400, "repeats": [\{"at": [100], "unit": "C"},
-                                              \{"at": [101], "unit": "A", "copies": 20}]},
-     "samples": [{asking_for(1, changes: "\{\"type\": \"deletion\", \"at\": {at}, \"length\": 1}")}]}
-    """
+  repeats = [`{"at": [100], "unit": "C"}`, `{"at": [101], "unit": "A", "copies": 20}`]
+  deletion = "\{\"type\": \"deletion\", \"at\": {at}, \"length\": 1}"
+  patient = describe_sample("patient", [deletion], random_substitutions: 1)
+  source = describe(seed: 1, length: 400, repeats: repeats, samples: [patient])
   with_description(source, () => { expect run_command("in out") == CommandResult { stderr } })
 }
 
 test "each sample that asks for random substitutions gets its own warning" with scenarios {
   family = [("mother", 1), ("control", 0), ("child", 5)]
-  described = family.map(((name, count)) => asking_for(count, name, at_right_end))
+  described = family.map(
+    ((name, count)) => describe_sample(name, [at_right_end], random_substitutions: count)
+  )
   stderr =
     ["mother", "child"].map(name => warning(name, "the insertion after 700", "100-700")).join("")
-  with_description(in_long_repeat(described.join(", ")), () => {
-    expect run_command("in out") == CommandResult { stderr }
-  })
+  with_description(
+    describe(seed: 1, length: 1000, repeats: [long_repeat], samples: described),
+    () => { expect run_command("in out") == CommandResult { stderr } },
+  )
 }
 
 test "a run that fails prints no warning" with scenarios {
-  warned = asking_for(1, "mother", at_right_end)
+  warned = describe_sample("mother", [at_right_end], random_substitutions: 1)
+  crowded = describe_sample("patient", [at_right_end], random_substitutions: 400)
   with_description("", () => {
     expect_refusal(
-      in_long_repeat("{warned}, {asking_for(400, changes: at_right_end)}"),
+      describe(seed: 1, length: 1000, repeats: [long_repeat], samples: [warned, crowded]),
       "sample patient: random_substitutions is 400, but it has room for 399",
     )
 
-    write_file("in", in_long_repeat(warned))
+    write_file("in", describe(seed: 1, length: 1000, repeats: [long_repeat], samples: [warned]))
     scenarios.main_host().edit_disk(disk => { disk.syncs_before_failure = 0 })
     result = run_command("in out")
     expect result.exit_code == 3 and not result.stderr.contains("warning")

@@ -1,12 +1,11 @@
 import ./description { Refusal }
+import ./helpers { describe, describe_sample }
 
-fn wanted_at(depth: Int, samples: Str) -> Description {
-  description.parse("""
-    \{"seed": 1, "reference": \{"length": 1000}, "reads": \{"depth": {depth}}, "samples": [{samples}]}
-    """)
+fn check_limit(depth: Int, samples: [Text]) {
+  refuse_oversized(
+    description.parse(describe(seed: 1, length: 1000, depth: depth, samples: samples))
+  )
 }
-
-fn named(name: Str, changes: Str) -> Text { "\{\"name\": \"{name}\", \"changes\": [{changes}]}" }
 
 test "the limit is on the length after the changes, and exactly that much is allowed" {
   (changes, length, max_depth) = each(
@@ -25,19 +24,19 @@ test "the limit is on the length after the changes, and exactly that much is all
       800_000,
     ),
   )
-  expect refuse_oversized(wanted_at(max_depth, named("s", changes))) succeeds
-  expect refuse_oversized(wanted_at(max_depth + 1, named("s", changes))) fails Refusal {
+  expect check_limit(max_depth, [describe_sample("s", [changes])]) succeeds
+  expect check_limit(max_depth + 1, [describe_sample("s", [changes])]) fails Refusal {
     message: "sample s: its length of {length} times the depth of {max_depth + 1} is over the limit of 1000000000",
   }
 }
 
 test "the limit is for each sample by itself, and the first that's over it is named" {
-  within = "{named("a", "")}, {named("b", "")}"
-  over = named("c", `{"type": "insertion", "after": 1, "length": 1}`)
-  far_over = named("d", `{"type": "insertion", "after": 1, "length": 5000}`)
-  expect refuse_oversized(wanted_at(2_147_483_647, "")) succeeds
-  expect refuse_oversized(wanted_at(1_000_000, within)) succeeds
-  expect refuse_oversized(wanted_at(1_000_000, "{within}, {over}, {far_over}")) fails Refusal {
+  within = [describe_sample("a"), describe_sample("b")]
+  over = describe_sample("c", [`{"type": "insertion", "after": 1, "length": 1}`])
+  far_over = describe_sample("d", [`{"type": "insertion", "after": 1, "length": 5000}`])
+  expect check_limit(depth: 2_147_483_647, samples: []) succeeds
+  expect check_limit(depth: 1_000_000, samples: within) succeeds
+  expect check_limit(depth: 1_000_000, samples: within + [over, far_over]) fails Refusal {
     message: "sample c: its length of 1001 times the depth of 1000000 is over the limit of 1000000000",
   }
 }
@@ -48,5 +47,5 @@ test "neither an overflow nor an impossible deletion gets a sample under the lim
     (2_147_483_647, "{huge}, {huge}, {huge}"),
     (1, huge + `, {"type": "deletion", "at": 5, "length": 2147483647}`),
   )
-  expect refuse_oversized(wanted_at(depth, named("s", changes))) fails Refusal { .. }
+  expect check_limit(depth, [describe_sample("s", [changes])]) fails Refusal { .. }
 }
