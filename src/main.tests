@@ -14,10 +14,31 @@ fn with_description(source: Str, scene: fn()) {
 }
 
 fn expect_refusal(source: Str, message: Str) {
-  write_file("in", source)
+  with_description(source, () => expect_run_is_refused(message))
+}
+
+fn expect_run_is_refused(message: Str) {
   expect run_command("in out")
     == CommandResult { exit_code: 1, stderr: "seqfixture: in: {message}\n" }
   expect read_file("out/reference.fa") is none
+}
+
+fn written(path: Str) -> Text { read_file(path) else panic("{path} is missing") }
+
+fn written_bases(fasta_path: Str) -> Text { written(fasta_path).lines()[1..].join("") }
+
+// The tests' checksums are of these files, in this order.
+const unpaired_files = [
+  "reference.fa", "reads/NAME.fastq", "answers/NAME.fa", "answers/NAME.vcf", "answers/NAME.tsv",
+  "answers/NAME.sam",
+]
+
+const paired_read_files = [
+  "reads/NAME_R1.fastq", "reads/NAME_R2.fastq", "answers/NAME.tsv", "answers/NAME.sam",
+]
+
+fn files_of(folder: Str, sample: Str, names: [Str]) -> List<Text> {
+  names.map(name => written("{folder}/{name.replace("NAME", sample)}"))
 }
 
 test "writes the reference and its repeats" with scenarios {
@@ -33,7 +54,7 @@ test "writes each sample and its changes" with scenarios {
     expect run_command("in out") == CommandResult {}
     expect read_file("out/answers/s.fa")
       == ">s\nGATTACAGATACA{"GATTACA".repeat(6)}GATTA\nCAATCTACA\n"
-    vcf = read_file("out/answers/s.vcf") else panic("no VCF")
+    vcf = written("out/answers/s.vcf")
     expect vcf.starts_with("##fileformat=VCFv4.2\n")
     expect vcf.lines().filter(line => not line.starts_with("##")) == [
       "#CHROM\tPOS\tID\tREF\tALT\tQUAL\tFILTER\tINFO\tFORMAT\ts",
@@ -54,13 +75,7 @@ test "a sample that's little longer than a read can get over twice the depth" wi
 }
 
 test "a sample that's shorter than a read is refused" with scenarios {
-  with_description(
-    "",
-    () => expect_refusal(
-      small.replace("69", "70"),
-      "sample s: it has 69 bases, too few for a read of 70",
-    ),
-  )
+  expect_refusal(small.replace("69", "70"), "sample s: it has 69 bases, too few for a read of 70")
 }
 
 test "a mistake in a later sample leaves nothing behind" with scenarios {
@@ -71,10 +86,7 @@ test "a mistake in a later sample leaves nothing behind" with scenarios {
       "sample t: the substitution at 5 overlaps the substitution at 5",
     ),
   )
-  with_description(
-    "",
-    () => expect_refusal(small.replace("    ]}\n", "    ]}, {sample}\n"), message),
-  )
+  expect_refusal(small.replace("    ]}\n", "    ]}, {sample}\n"), message)
 }
 
 test "a mistake in the reference is refused, and named" with scenarios {
@@ -99,7 +111,7 @@ test "a mistake in the reference is refused, and named" with scenarios {
       `"reference.repeats[0].unit": must be one or more of the letters A, C, G and T`,
     ),
   )
-  with_description("", () => expect_refusal("\{\"seed\": 1, \"reference\": \{{fields}}}", message))
+  expect_refusal("\{\"seed\": 1, \"reference\": \{{fields}}}", message)
 }
 
 test "a description that can't be read exits with 2" with scenarios {
@@ -153,23 +165,17 @@ test "two runs into one folder don't mix their files" with scenarios {
 
 const demo: Str = embed "../examples/demo.json"
 
-fn files_of(folder: Str, sample: Str) -> List<Text> {
-  names = ["reference.fa", "reads/{sample}.fastq"]
-    + ["fa", "vcf", "tsv", "sam"].map(ending => "answers/{sample}.{ending}")
-  names.map(name => read_file("{folder}/{name}") else panic("{name} is missing"))
-}
-
 // People keep descriptions in place of datasets, so a change to these lines breaks their tests.
 test "the demo gives the same dataset as it always has" with scenarios {
   with_description(demo, () => {
     expect run_command("in out") == CommandResult {}
-    vcf = read_file("out/answers/patient.vcf") else panic("no VCF")
+    vcf = written("out/answers/patient.vcf")
     expect vcf.lines()[7..10].join("\n") == """
       chr1\t120\t.\tT\tG\t.\tPASS\tKIND=substitution;DESCRIBED=120\tGT\t1
       chr1\t300\t.\tGCACA\tG\t.\tPASS\tKIND=deletion;DESCRIBED=319\tGT\t1
       chr1\t540\t.\tC\tCGATTACA\t.\tPASS\tKIND=insertion;DESCRIBED=540\tGT\t1
       """
-    expect codec.hex(sha256.sha256(files_of("out", "patient").join("")))
+    expect codec.hex(sha256.sha256(files_of("out", "patient", unpaired_files).join("")))
       == "6bd755ad326aee7665f13013b81d5287720289a92748a98e3dfead34a833090b"
   })
 }
@@ -179,17 +185,13 @@ test "editing one sample leaves the reference and the other samples as they were
     write_file("edited", demo.replace(`{"name": "control"}`, `{"name": "a"}, {"name": "b"}`))
     expect run_command("in out") == CommandResult {}
     expect run_command("edited again") == CommandResult {}
-    expect files_of("again", "patient") == files_of("out", "patient")
+    expect files_of("again", "patient", unpaired_files)
+      == files_of("out", "patient", unpaired_files)
     expect read_file("again/reads/a.fastq")?.replace("@a", "@b") != read_file("again/reads/b.fastq")
   })
 }
 
 const random_two_letters = `{"at": [201], "unit_length": 2, "copies": 10}`
-
-fn written_reference() -> Text {
-  fasta = read_file("out/reference.fa") else panic("no reference")
-  fasta.lines()[1..].join("")
-}
 
 // In a run of one letter, the deletion would slide onto the substitution.
 const substitution_and_deletion = [
@@ -203,7 +205,7 @@ test "a random unit of two letters isn't one letter twice" with scenarios {
   source = describe(seed: 5, length: 400, repeats: [random_two_letters], samples: [patient])
   with_description(source, () => {
     expect run_command("in out") == CommandResult {}
-    expect written_reference()[200..220] == "TG".repeat(10)
+    expect written_bases("out/reference.fa")[200..220] == "TG".repeat(10)
   })
 }
 
@@ -213,7 +215,7 @@ test "a random unit of four letters isn't two letters twice" with scenarios {
   patient = describe_sample("patient", changes)
   with_description(describe(seed: 28, length: 400, repeats: [repeat], samples: [patient]), () => {
     expect run_command("in out") == CommandResult {}
-    expect written_reference()[200..240] == "TGAC".repeat(10)
+    expect written_bases("out/reference.fa")[200..240] == "TGAC".repeat(10)
   })
 }
 
@@ -221,24 +223,18 @@ test "at a gc_content of 0 or 1, a unit of two letters is its own reverse comple
     with scenarios {
   (seed, gc_content) = each((5, 0.0), (6, 1.0))
   patient = describe_sample("patient", [`{"type": "inversion", "at": 201, "length": 2}`])
-  with_description(
-    "",
-    () => expect_refusal(
-      describe(seed, length: 400, gc_content, repeats: [random_two_letters], samples: [patient]),
-      "sample patient: the inversion at 201-202 changes nothing, since the reference already reads that way",
-    ),
+  expect_refusal(
+    describe(seed, length: 400, gc_content, repeats: [random_two_letters], samples: [patient]),
+    "sample patient: the inversion at 201-202 changes nothing, since the reference already reads that way",
   )
 }
 
 test "a unit that's spelled out is used as given" with scenarios {
   repeat = `{"at": [201], "unit": "GG", "copies": 10}`
   patient = describe_sample("patient", substitution_and_deletion)
-  with_description(
-    "",
-    () => expect_refusal(
-      describe(seed: 5, length: 400, repeats: [repeat], samples: [patient]),
-      "sample patient: the deletion at 215 (which slides left in a repeat, and so takes up the bases at 200-215) overlaps the substitution at 205",
-    ),
+  expect_refusal(
+    describe(seed: 5, length: 400, repeats: [repeat], samples: [patient]),
+    "sample patient: the deletion at 215 (which slides left in a repeat, and so takes up the bases at 200-215) overlaps the substitution at 205",
   )
 }
 
@@ -248,29 +244,23 @@ fn over_the_limit(name: Str, length: Int, depth: Int) -> Text {
 
 test "a slip in the depth is refused" with scenarios {
   source = describe(seed: 1, length: 2000, depth: 30_000_000, samples: [describe_sample("patient")])
-  with_description("", () => expect_refusal(source, over_the_limit("patient", 2000, 30_000_000)))
+  expect_refusal(source, over_the_limit("patient", 2000, 30_000_000))
 }
 
 test "a sample one base over the limit is refused, before one at the limit is made" with scenarios {
   longer = describe_sample("longer", [`{"type": "insertion", "after": 500, "bases": "A"}`])
   source =
     describe(seed: 1, length: 1000, depth: 1_000_000, samples: [describe_sample("control"), longer])
-  with_description("", () => expect_refusal(source, over_the_limit("longer", 1001, 1_000_000)))
+  expect_refusal(source, over_the_limit("longer", 1001, 1_000_000))
 }
 
 test "a slip in an insertion's length is refused" with scenarios {
   insertion = `{"type": "insertion", "after": 500, "length": 2000000000}`
   source = describe(seed: 1, length: 1000, samples: [describe_sample("expanded", [insertion])])
-  with_description("", () => expect_refusal(source, over_the_limit("expanded", 2_000_001_000, 10)))
+  expect_refusal(source, over_the_limit("expanded", 2_000_001_000, 10))
 }
 
 const paired: Str = embed "../examples/paired.json"
-
-fn paired_files_of(folder: Str, sample: Str) -> List<Text> {
-  names = ["R1", "R2"].map(mate => "reads/{sample}_{mate}.fastq")
-    + ["tsv", "sam"].map(ending => "answers/{sample}.{ending}")
-  names.map(name => read_file("{folder}/{name}") else panic("{name} is missing"))
-}
 
 fn column(line: Str, index: Size) -> Str { line.split('\t').get(index) else panic("no column") }
 
@@ -281,7 +271,7 @@ test "each sample gets two FASTQ files, whose Nth reads are the ends of a fragme
     expect run_command("in out") == CommandResult {}
     for sample in ["control", "patient"] {
       expect read_file("out/reads/{sample}.fastq") is none
-      files = paired_files_of("out", sample)
+      files = files_of("out", sample, paired_read_files)
       (firsts, seconds, origins) = (files[0].lines(), files[1].lines(), files[2].lines())
       expect origins[0] == "read\tstart\tend\tstrand\terrors\tmate"
       expect firsts.size == seconds.size and firsts.size == 2 * (origins.size - 1)
@@ -300,7 +290,7 @@ test "each sample gets two FASTQ files, whose Nth reads are the ends of a fragme
 test "the paired example gives the same dataset as it always has" with scenarios {
   with_description(paired, () => {
     expect run_command("in out") == CommandResult {}
-    expect codec.hex(sha256.sha256(paired_files_of("out", "patient").join("")))
+    expect codec.hex(sha256.sha256(files_of("out", "patient", paired_read_files).join("")))
       == "2ee39f7dc3e0c87624c7dd029be5c0ef3a194b9aae4a96fc8561dd7d3b2851c5"
   })
 }
@@ -318,11 +308,13 @@ test "pairing changes only the reads, and one sample's pairs don't affect anothe
     for name in [
       "reference.fa", "answers/repeats.bed", "answers/patient.fa", "answers/patient.vcf",
     ] {
-      expect read_file("paired/{name}") == (read_file("out/{name}") else panic("no {name}"))
+      expect read_file("paired/{name}") == written("out/{name}")
     }
 
-    expect paired_files_of("again", "patient") == paired_files_of("paired", "patient")
-    expect paired_files_of("again", "a")[0].replace("@a", "@b") != paired_files_of("again", "b")[0]
+    expect files_of("again", "patient", paired_read_files)
+      == files_of("paired", "patient", paired_read_files)
+    expect files_of("again", "a", paired_read_files)[0].replace("@a", "@b")
+      != files_of("again", "b", paired_read_files)[0]
   })
 }
 
@@ -333,7 +325,7 @@ test "large changes give split reads, unmapped mates and mates on one strand" wi
   lengths = describe_fragments(mean: 300, sd: 30)
   with_description(describe(seed: 7, length: 8000, fragments: lengths, samples: [patient]), () => {
     expect run_command("in out") == CommandResult {}
-    records = read_file("out/answers/patient.sam") else panic("no SAM")
+    records = written("out/answers/patient.sam")
     flags = records.lines()[3..].map(line => number_in(line, 1))
     expect flags.any(flag => flag >= 2048)
 
@@ -378,12 +370,12 @@ test "fragments that can't be made are refused, and the limit still holds" with 
       over_the_limit("patient", 1001, 1_000_000),
     ),
   )
-  with_description("", () => expect_refusal(source, message))
+  expect_refusal(source, message)
 }
 
 // Returns the POS of each change of this kind in the sample's VCF file.
 fn positions_of(kind: Str, sample: Str, folder: Str = "out") -> List<Int> {
-  vcf = read_file("{folder}/answers/{sample}.vcf") else panic("no VCF")
+  vcf = written("{folder}/answers/{sample}.vcf")
   vcf.lines().filter(line => line.contains("KIND={kind};")).map(line => number_in(line, 1))
 }
 
@@ -401,9 +393,8 @@ test "random substitutions can take every base" with scenarios {
   patient = describe_sample("patient", random_substitutions: 200)
   with_description(describe(seed: 7, length: 200, samples: [patient]), () => {
     expect run_command("in out") == CommandResult {}
-    reference = written_reference()
-    fasta = read_file("out/answers/patient.fa") else panic("no sample")
-    sample = fasta.lines()[1..].join("")
+    reference = written_bases("out/reference.fa")
+    sample = written_bases("out/answers/patient.fa")
     expect sample.size == 200
     for at in 0..200 { expect sample[at] != reference[at] }
   })
@@ -447,7 +438,7 @@ test "too many random substitutions are refused, and so are fewer than none" wit
       "\"samples[0].random_substitutions\": must be 0 to 2147483647",
     ),
   )
-  with_description("", () => expect_refusal(describe(seed: 7, length, samples: described), message))
+  expect_refusal(describe(seed: 7, length, samples: described), message)
 }
 
 test "each sample gets its own positions, which other samples and the reads don't move"
@@ -483,7 +474,8 @@ test "asking for no random substitutions is the same as leaving them out" with s
     write_file("zero", demo.replace(`"patient",`, `"patient", "random_substitutions": 0,`))
     expect run_command("in out") == CommandResult {}
     expect run_command("zero again") == CommandResult {}
-    expect files_of("again", "patient") == files_of("out", "patient")
+    expect files_of("again", "patient", unpaired_files)
+      == files_of("out", "patient", unpaired_files)
   })
 }
 
@@ -492,17 +484,14 @@ const scattered: Str = embed "../examples/scattered.json"
 // People keep descriptions in place of datasets, so a change to the checksum breaks their tests.
 test "the scattered example does what README.md says, and always gives the same dataset"
     with scenarios {
-  with_description(scattered, () => {
-    expect_refusal(
-      scattered.replace("50", "1980"),
-      "sample patient: random_substitutions is 1980, but it has room for 1979",
-    )
+  with_description(scattered.replace("50", "1980"), () => {
+    expect_run_is_refused("sample patient: random_substitutions is 1980, but it has room for 1979")
 
     write_file("in", scattered)
     expect run_command("in out") == CommandResult {}
     expect positions_of("substitution", "patient").size == 50
     expect positions_of("deletion", "patient") == [800]
-    expect codec.hex(sha256.sha256(files_of("out", "patient").join("")))
+    expect codec.hex(sha256.sha256(files_of("out", "patient", unpaired_files).join("")))
       == "931372f9206aaa7473318bc45bcd5f571b3c9c6cfa600a313e2f3662940a0906"
   })
 }
@@ -558,11 +547,9 @@ test "each sample that asks for random substitutions gets its own warning" with 
 test "a run that fails prints no warning" with scenarios {
   warned = describe_sample("mother", [at_right_end], random_substitutions: 1)
   crowded = describe_sample("patient", [at_right_end], random_substitutions: 400)
-  with_description("", () => {
-    expect_refusal(
-      describe(seed: 1, length: 1000, repeats: [long_repeat], samples: [warned, crowded]),
-      "sample patient: random_substitutions is 400, but it has room for 399",
-    )
+  source = describe(seed: 1, length: 1000, repeats: [long_repeat], samples: [warned, crowded])
+  with_description(source, () => {
+    expect_run_is_refused("sample patient: random_substitutions is 400, but it has room for 399")
 
     write_file("in", describe(seed: 1, length: 1000, repeats: [long_repeat], samples: [warned]))
     scenarios.main_host().edit_disk(disk => { disk.syncs_before_failure = 0 })
