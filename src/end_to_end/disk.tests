@@ -2,12 +2,14 @@
 import server/scenarios {
   CommandResult, check_all_or_nothing, check_concurrent, read_file, run_command, write_file,
 }
-import /src/main { small, with_description }
+import /src/main { files_of, small, unpaired_files, with_description }
 
 test "a description that can't be read exits with 2" with scenarios {
   with_description(small, () => {
-    expect run_command("x out")
-      == CommandResult { exit_code: 2, stderr: "seqfixture: \"x\": no such file or folder\n" }
+    expect run_command("missing.json out") == CommandResult {
+      exit_code: 2,
+      stderr: "seqfixture: \"missing.json\": no such file or folder\n",
+    }
   })
 }
 
@@ -17,6 +19,23 @@ test "a folder that has anything in it is left alone" with scenarios {
     expect run_command("in out")
       == CommandResult { exit_code: 3, stderr: "seqfixture: can't create out: it already exists\n" }
     expect read_file("out/reference.fa") == "mine"
+  })
+}
+
+test "a second run leaves the first one's dataset untouched" with scenarios {
+  with_description(small, () => {
+    expect run_command("in out") == CommandResult {}
+    before = files_of("out", "s", unpaired_files)
+    expect run_command("in out")
+      == CommandResult { exit_code: 3, stderr: "seqfixture: can't create out: it already exists\n" }
+    expect files_of("out", "s", unpaired_files) == before
+  })
+}
+
+test "the working folder is refused" with scenarios {
+  stderr = "seqfixture: can't create .: it's the working folder, so name a new one inside it\n"
+  with_description(small, () => {
+    expect run_command("in .") == CommandResult { exit_code: 3, stderr }
   })
 }
 

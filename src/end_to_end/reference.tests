@@ -1,7 +1,7 @@
 // The reference and its repeats.
 import server/scenarios { CommandResult, read_file, run_command }
 import /src/helpers { describe, describe_sample }
-import /src/main { column, expect_refusal, small, with_description, written_bases }
+import /src/main { expect_refusal, small, with_description, written_bases }
 
 test "writes the reference and its repeats" with scenarios {
   with_description(small, () => {
@@ -56,6 +56,12 @@ test "a unit that's spelled out is used as given" with scenarios {
     describe(seed: 5, length: 400, repeats: [repeat], samples: [patient]),
     "sample patient: the deletion at 215 (which slides left in a repeat, and so takes up the bases at 200-215) overlaps the substitution at 205",
   )
+}
+
+test "repeats that share a base are refused" with scenarios {
+  repeats = [`{"at": [11], "unit": "CA", "copies": 5}`, `{"at": [20], "unit": "GAT"}`]
+  source = describe(seed: 1, length: 200, repeats: repeats)
+  expect_refusal(source, "the repeat at 11-20 overlaps the repeat at 20-22")
 }
 
 test "a mistake in the reference is refused, and named" with scenarios {

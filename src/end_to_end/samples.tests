@@ -4,7 +4,8 @@ import sha256
 import server/scenarios { CommandResult, read_file, run_command, write_file }
 import /src/helpers { describe, describe_sample }
 import /src/main {
-  demo, expect_refusal, files_of, small, unpaired_files, with_description, written,
+  demo, expect_refusal, expect_run_is_refused, files_of, small, unpaired_files, with_description,
+  written,
 }
 
 test "writes each sample and its changes" with scenarios {
@@ -48,6 +49,22 @@ test "editing one sample leaves the reference and the other samples as they were
   })
 }
 
+test "a substitution may follow a deletion, but not be on the base that's listed before it"
+    with scenarios {
+  fixed = `{"at": [1], "unit": "GCAAAAATCG"}`
+  deletion = `{"type": "deletion", "at": 9, "length": 1}`
+  before = describe_sample("patient", [`{"type": "substitution", "at": 8}`, deletion])
+  after = describe_sample("patient", [`{"type": "substitution", "at": 10}`, deletion])
+  with_description(describe(seed: 1, length: 200, repeats: [fixed], samples: [before]), () => {
+    expect_run_is_refused(
+      "sample patient: the substitution at 8 overlaps the deletion at 9 (which is listed with the base beside it, at 8-9)"
+    )
+
+    write_file("in", describe(seed: 1, length: 200, repeats: [fixed], samples: [after]))
+    expect run_command("in out") == CommandResult {}
+  })
+}
+
 // Their mean depths are 21.8 and 2.86.
 test "a sample that's little longer than a read can get over twice the depth" with scenarios {
   (seed, length, depth, count) = each((30, 110, 10, 24), (27, 105, 1, 3))
@@ -60,6 +77,18 @@ test "a sample that's little longer than a read can get over twice the depth" wi
 
 test "a sample that's shorter than a read is refused" with scenarios {
   expect_refusal(small.replace("69", "70"), "sample s: it has 69 bases, too few for a read of 70")
+}
+
+test "a deletion can make one sample too short for a read" with scenarios {
+  trimmed = describe_sample("trimmed", [`{"type": "deletion", "at": 50, "length": 1}`])
+  source = describe(seed: 1, length: 100, samples: [describe_sample("control"), trimmed])
+  expect_refusal(source, "sample trimmed: it has 99 bases, too few for a read of 100")
+}
+
+test "names that differ only by case are refused" with scenarios {
+  both = [describe_sample("patient"), describe_sample("Patient")]
+  source = describe(seed: 1, length: 200, samples: both)
+  expect_refusal(source, `"samples": must have different names, even if case is ignored`)
 }
 
 test "a mistake in a later sample leaves nothing behind" with scenarios {
