@@ -9,7 +9,8 @@ import pathlib
 import random
 import re
 import shutil
-import subprocess
+
+from program import run
 
 OUT = pathlib.Path("out")
 ANSWER_FILES = ["answers/{}.fa", "answers/{}.vcf", "answers/{}.tsv", "answers/{}.sam"]
@@ -25,7 +26,7 @@ def fastq_files(settings):
 def generate(description):
     shutil.rmtree(OUT, ignore_errors=True)
     pathlib.Path("in.json").write_text(json.dumps(description))
-    return subprocess.run([os.environ["PROGRAM"], "in.json", OUT], capture_output=True, text=True)
+    return run("in.json", OUT)
 
 
 def lines(name):

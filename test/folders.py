@@ -3,8 +3,9 @@
 import itertools
 import os
 import pathlib
-import subprocess
 import tempfile
+
+from program import run
 
 
 def contents(folder):
@@ -12,10 +13,6 @@ def contents(folder):
         str(path.relative_to(folder)): path.is_file() and path.read_bytes()
         for path in folder.rglob("*")
     }
-
-
-def run(description, out):
-    return subprocess.run([os.environ["PROGRAM"], description, out], capture_output=True, text=True)
 
 
 def check(state, place, spelling, is_absolute):

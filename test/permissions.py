@@ -6,9 +6,10 @@ import os
 import pathlib
 import stat
 import struct
-import subprocess
 import sys
 import tempfile
+
+from program import run
 
 HOME = pathlib.Path.cwd()
 DESCRIPTION = HOME / "in.json"
@@ -28,14 +29,10 @@ def permissions(folder):
     return status.st_mode, status.st_uid, status.st_gid, lists
 
 
-def run(out):
-    return subprocess.run([os.environ["PROGRAM"], DESCRIPTION, out], capture_output=True, text=True)
-
-
 def check(out, advice="so name a new folder inside it"):
     """Returns whether the dataset was written. Either way, `out` must keep its permissions."""
     before, inode, beside = permissions(out), out.stat().st_ino, set(out.parent.iterdir())
-    result = run(out)
+    result = run(DESCRIPTION, out)
     assert permissions(out) == before, (before, permissions(out), result)
     assert set(out.parent.iterdir()) <= beside, result
     if result.returncode == 0:
@@ -44,7 +41,7 @@ def check(out, advice="so name a new folder inside it"):
 
     assert result.returncode == 3 and out.stat().st_ino == inode and not any(out.iterdir()), result
     assert result.stderr.endswith(f", {advice}\n"), result
-    assert run(out / "new").returncode == 0 and permissions(out) == before
+    assert run(DESCRIPTION, out / "new").returncode == 0 and permissions(out) == before
     return False
 
 
