@@ -62,3 +62,17 @@ for case in itertools.product(
     [False, True],
 ):
     check(*case)
+
+# Neither an earlier dataset nor the description itself is overwritten.
+os.chdir(HOME)
+(HOME / "expected/reference.fa").write_text("mine")
+for out, mine in [("expected", HOME / "expected/reference.fa"), ("in.json", DESCRIPTION)]:
+    before = mine.read_text()
+    assert run("in.json", out).returncode == 3 and mine.read_text() == before, out
+
+# The dataset would take this folder's place, and leave the caller in one that's gone.
+os.chdir(tempfile.mkdtemp(dir=HOME))
+for out in [os.getcwd(), "."]:
+    result = run(DESCRIPTION, out)
+    message = f"can't create {out}: it's the working folder, so name a new one inside it"
+    assert (result.returncode, result.stderr) == (3, f"seqfixture: {message}\n"), result
