@@ -15,6 +15,7 @@ from program import run
 OUT = pathlib.Path("out")
 ANSWER_FILES = ["answers/{}.fa", "answers/{}.vcf", "answers/{}.tsv", "answers/{}.sam"]
 SINGLE_FLAGS = 4 | 16 | 2048  # Unmapped, reverse and supplementary.
+MIN_WARNED_SLIDE = 10
 
 
 def fastq_files(settings):
@@ -112,7 +113,7 @@ def expected_warnings(reference, changes):
         goal = applied(reference, [(start, end, bases)])
         if change["type"] in ("insertion", "deletion") and any(
             applied(reference, [(left, left + end - start, goal[left:left + len(bases)])]) == goal
-            for left in range(start - 9)
+            for left in range(start) if start - left >= MIN_WARNED_SLIDE
         ):
             taken = taken_up(reference, [change])
             place = f"after {start}" if bases else f"at {start + 1}" + f"-{end}" * (end > start + 1)
@@ -337,6 +338,12 @@ def check_dataset(description):
     ]
 
 
+def check_refusal(result, name, refusal):
+    assert result.returncode == 1 and not OUT.exists(), result
+    assert f"sample {name}: " in result.stderr and refusal in result.stderr, result
+    assert "warning" not in result.stderr, result
+
+
 def random_change(rng, size):
     kind = rng.choice(["substitution", "insertion", "deletion", "inversion"])
     at = rng.randint(1, size)
@@ -348,14 +355,23 @@ def random_change(rng, size):
     return {"type": kind, "at": at, "length": rng.randint(1, min(5, size - at + 1))}
 
 
+def describe(seed, reference, settings, changes, names=("s",), **sample_fields):
+    """Describes a reference that has just these bases, and samples that differ only in name."""
+    return {
+        "seed": seed,
+        "reference": {"length": len(reference), "repeats": [{"at": [1], "unit": reference}]},
+        "reads": settings,
+        "samples": [{"name": name, "changes": changes} | sample_fields for name in names],
+    }
+
+
 def audit(description, reference, changes_by_sample):
     """Runs a description whose reference and changes' bases are known, and returns how it went."""
     result = generate(description)
     for sample, changes in zip(description["samples"], changes_by_sample):
         refusal = expected_refusal(reference, changes, description["reads"])
         if refusal:
-            assert result.returncode == 1 and not OUT.exists(), result
-            assert f"sample {sample['name']}: " in result.stderr and refusal in result.stderr, result
+            check_refusal(result, sample["name"], refusal)
             return refusal
     assert result.returncode == 0 and result.stderr == "", result
     written, samples = check_dataset(description)
@@ -376,13 +392,7 @@ def audit_small(seed):
     reference = repetitive_bases(rng)
     changes = [random_change(rng, len(reference)) for _ in range(rng.randint(1, 4))]
     settings = {"length": rng.randint(2, 16), "depth": 2, "error_rate": rng.choice([0, 0.1, 1])}
-    description = {
-        "seed": seed,
-        "reference": {"length": len(reference), "repeats": [{"at": [1], "unit": reference}]},
-        "reads": settings,
-        "samples": [{"name": "s", "changes": changes}],
-    }
-    return audit(description, reference, [changes])
+    return audit(describe(seed, reference, settings, changes), reference, [changes])
 
 
 def audit_paired(seed):
@@ -391,16 +401,11 @@ def audit_paired(seed):
     length, sd = rng.randint(2, 8), rng.randint(0, 2)
     mean = length + 3 * sd + rng.randint(0, 2 * length)
     settings = {"length": length, "depth": rng.randint(1, 9), "error_rate": rng.choice([0, 0.1, 1])}
+    settings["fragments"] = {"mean": mean, "sd": sd}
     size = 2 * (mean + 3 * sd) + rng.choice([2, 2, 10, 30])
     reference = "".join(rng.choices("ACGT", k=size))
     changes = [random_change(rng, size) for _ in range(rng.randint(1, 5))]
-    description = {
-        "seed": seed,
-        "reference": {"length": size, "repeats": [{"at": [1], "unit": reference}]},
-        "reads": settings | {"fragments": {"mean": mean, "sd": sd}},
-        "samples": [{"name": "s", "changes": changes}],
-    }
-    return audit(description, reference, [changes])
+    return audit(describe(seed, reference, settings, changes), reference, [changes])
 
 
 def written_files():
@@ -416,17 +421,11 @@ def audit_scattered(seed):
     count = rng.choice([len(free), len(free) + 1, rng.randint(0, len(free)), rng.randint(0, 3)])
     settings = {"length": rng.randint(2, 4), "depth": 2, "error_rate": 0.1}
     settings |= rng.choice([{}, {"fragments": {"mean": 5, "sd": 0}}])
-    description = {
-        "seed": seed,
-        "reference": {"length": len(reference), "repeats": [{"at": [1], "unit": reference}]},
-        "reads": settings,
-        "samples": [{"name": "s", "changes": changes, "random_substitutions": count}],
-    }
+    description = describe(seed, reference, settings, changes, random_substitutions=count)
     result = generate(description)
     refusal = expected_refusal(reference, changes, settings, count)
     if refusal:
-        assert result.returncode == 1 and not OUT.exists(), result
-        assert "sample s: " in result.stderr and refusal in result.stderr, result
+        check_refusal(result, "s", refusal)
         return "no room" if refusal.startswith("room") else refusal
     assert result.returncode == 0, result
 
@@ -447,14 +446,10 @@ def audit_warnings(seed):
     reference = "".join(unit * rng.randint(5, 20) for unit in rng.sample(["A", "T", "AT", "G"], 4))
     changes = [random_change(rng, len(reference)) for _ in range(rng.randint(1, 4))]
     count, settings = rng.choice([0, 1, 1, 5]), {"length": 2, "depth": 1}
-    result = generate({
-        "seed": seed,
-        "reference": {"length": len(reference), "repeats": [{"at": [1], "unit": reference}]},
-        "reads": settings,
-        "samples": [{"name": "s", "changes": changes, "random_substitutions": count}],
-    })
-    if expected_refusal(reference, changes, settings, count):
-        assert result.returncode == 1 and "warning" not in result.stderr, result
+    result = generate(describe(seed, reference, settings, changes, random_substitutions=count))
+    refusal = expected_refusal(reference, changes, settings, count)
+    if refusal:
+        check_refusal(result, "s", refusal)
         return "refused"
     warnings = expected_warnings(reference, changes) if count else []
     assert (result.returncode, result.stdout, result.stderr.splitlines()) == (0, "", warnings), result
@@ -469,12 +464,8 @@ def audit_evenness():
         {"type": "inversion", "at": 11, "length": 3},
     ]
     names = [f"s{number}" for number in range(520)]
-    result = generate({
-        "seed": 1,
-        "reference": {"length": len(reference), "repeats": [{"at": [1], "unit": reference}]},
-        "reads": {"length": 19, "depth": 1},
-        "samples": [{"name": name, "changes": changes, "random_substitutions": 5} for name in names],
-    })
+    settings = {"length": 19, "depth": 1}
+    result = generate(describe(1, reference, settings, changes, names, random_substitutions=5))
     assert result.returncode == 0, result
     tallies = collections.Counter(
         int(row[1])
