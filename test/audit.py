@@ -17,6 +17,8 @@ ANSWER_FILES = ["answers/{}.fa", "answers/{}.vcf", "answers/{}.tsv", "answers/{}
 SINGLE_FLAGS = 4 | 16 | 2048  # Unmapped, reverse and supplementary.
 MIN_WARNED_SLIDE = 10
 
+Read = collections.namedtuple("Read", "bases start end is_backward")
+
 
 def fastq_files(settings):
     if "fragments" in settings:
@@ -145,7 +147,7 @@ def check_reference(described):
     return reference
 
 
-def check_changes(chromosome, reference, sample, described):
+def check_vcf(chromosome, reference, sample, described):
     """Returns the records, and each sample base's (position, is_inverted, part) in the reference.
 
     A new part begins at each end of an inversion.
@@ -265,62 +267,94 @@ def check_fragment(origins, fragments):
 
 
 def check_origin(sample, read, row):
-    """Checks a read against its line of the TSV, and returns its start and end."""
+    """Checks a read against its line of the TSV, and returns it with its origin."""
     _, first, last, strand, errors = row[:5]
     start, end = int(first) - 1, int(last)
     assert len(read) == end - start and 0 <= start and end <= len(sample)
     origin = {"+": sample[start:end], "-": turned(sample[start:end])}[strand]
     differences = [f"{i + 1}:{a}>{b}" for i, (a, b) in enumerate(zip(origin, read)) if a != b]
     assert errors == (",".join(differences) or ".")
-    return start, end
+    return Read(read, start, end, is_backward=strand == "-")
+
+
+def qualities_of(settings):
+    score = round(-10 * math.log10(max(settings["error_rate"], 0.0001)))
+    return chr(33 + score) * settings["length"]
+
+
+def check_fastq(name, settings):
+    """Returns {read's name: [bases]}, with one entry for a single read and two for a pair."""
+    fastqs = [lines(pattern.format(name)) for pattern in fastq_files(settings)]
+    reads = {f"{name}.{number + 1}": [] for number in range(len(fastqs[0]) // 4)}
+    qualities = qualities_of(settings)
+    for fastq in fastqs:
+        assert len(fastq) == 4 * len(reads)
+        for index, read_name in enumerate(reads):
+            title, bases, *rest = fastq[4 * index:4 * index + 4]
+            assert (title, len(bases), rest) == ("@" + read_name, len(qualities), ["+", qualities])
+            reads[read_name].append(bases)
+    return reads
+
+
+def names_in_order(reads):
+    """Every file has the same reads in the same order, and a pair has mate 1 first."""
+    return [read_name for read_name, mates in reads.items() for _ in mates]
+
+
+def check_tsv(name, sample, reads, fragments):
+    """Returns the reads with their origins, as {read's name: [Read]}."""
+    header, *origins = rows(f"answers/{name}.tsv", "#")
+    assert header == ["read", "start", "end", "strand", "errors"] + (["mate"] if fragments else [])
+    assert all(len(row) == len(header) for row in origins)
+    assert [row[0] for row in origins] == names_in_order(reads)
+    located, remaining = {}, iter(origins)
+    for read_name, mates in reads.items():
+        own = [next(remaining) for _ in mates]
+        if fragments:
+            check_fragment(own, fragments)
+        located[read_name] = [check_origin(sample, bases, row) for bases, row in zip(mates, own)]
+    return located
+
+
+def check_sam(name, chromosome, reference, sources, reads, settings):
+    assert lines(f"answers/{name}.sam")[1:3] == [
+        f"@SQ\tSN:{chromosome}\tLN:{len(reference)}", f"@RG\tID:{name}\tSM:{name}"
+    ]
+    sam = rows(f"answers/{name}.sam", "@")
+    alignments = [
+        list(found) for _, found in itertools.groupby(sam, lambda row: (row[0], int(row[1]) & 128))
+    ]
+    assert [found[0][0] for found in alignments] == names_in_order(reads)
+    qualities, remaining = qualities_of(settings), iter(alignments)
+    for mates in reads.values():
+        own = [next(remaining) for _ in mates]
+        if "fragments" in settings:
+            check_mate_columns(reference, own, settings["fragments"])
+            own = [[without_mate(row) for row in found] for found in own]
+        for (bases, start, end, is_backward), found in zip(mates, own):
+            for row in found:
+                assert row[6:9] + row[10:12] == ["*", "0", "0", qualities, f"RG:Z:{name}"]
+            check_alignments(chromosome, reference, found, bases, sources[start:end], is_backward)
+
+
+def check_depth(sample, reads, settings):
+    # How many single reads, or how many pairs, have both a base and the next one in a read.
+    depths = [0] * (len(sample) - 1)
+    for mates in reads.values():
+        for at in {at for read in mates for at in range(read.start, read.end - 1)}:
+            depths[at] += 1
+    assert min(depths) >= settings["depth"]
+    if "fragments" not in settings:
+        assert len(reads) * settings["length"] < 3 * settings["depth"] * len(sample)
 
 
 def check_sample(chromosome, reference, described, settings):
     name = described["name"]
     sample = fasta(f"answers/{name}.fa", name)
-    records, sources = check_changes(chromosome, reference, sample, described)
-    fragments = settings.get("fragments")
-    fastqs = [lines(pattern.format(name)) for pattern in fastq_files(settings)]
-    header, *origins = rows(f"answers/{name}.tsv", "#")
-    assert header == ["read", "start", "end", "strand", "errors"] + (["mate"] if fragments else [])
-    assert all(len(row) == len(header) for row in origins)
-    assert lines(f"answers/{name}.sam")[1:3] == [
-        f"@SQ\tSN:{chromosome}\tLN:{len(reference)}", f"@RG\tID:{name}\tSM:{name}"
-    ]
-    score = round(-10 * math.log10(max(settings["error_rate"], 0.0001)))
-    qualities = chr(33 + score) * settings["length"]
-
-    # Every file has the same reads in the same order, and a pair has mate 1 first.
-    names = [f"{name}.{number + 1}" for number in range(len(fastqs[0]) // 4)]
-    sam = rows(f"answers/{name}.sam", "@")
-    alignments = [
-        list(found) for _, found in itertools.groupby(sam, lambda row: (row[0], int(row[1]) & 128))
-    ]
-    assert all(len(fastq) == 4 * len(names) for fastq in fastqs)
-    assert [row[0] for row in origins] == [read_name for read_name in names for _ in fastqs]
-    assert [row[0] for row in origins] == [found[0][0] for found in alignments]
-
-    # How many single reads, or how many pairs, have both a base and the next one in a read.
-    depths = [0] * (len(sample) - 1)
-    for index, read_name in enumerate(names):
-        own = slice(index * len(fastqs), (index + 1) * len(fastqs))
-        mates, spanned = alignments[own], set()
-        if fragments:
-            check_fragment(origins[own], fragments)
-            check_mate_columns(reference, mates, fragments)
-            mates = [[without_mate(row) for row in found] for found in mates]
-        for fastq, origin, found in zip(fastqs, origins[own], mates):
-            title, read, *rest = fastq[4 * index:4 * index + 4]
-            assert (title, len(read), rest) == ("@" + read_name, len(qualities), ["+", qualities])
-            start, end = check_origin(sample, read, origin)
-            for row in found:
-                assert row[6:9] + row[10:12] == ["*", "0", "0", qualities, f"RG:Z:{name}"]
-            check_alignments(chromosome, reference, found, read, sources[start:end], origin[3] == "-")
-            spanned.update(range(start, end - 1))
-        for at in spanned:
-            depths[at] += 1
-    assert min(depths) >= settings["depth"]
-    assert fragments or len(names) * settings["length"] < 3 * settings["depth"] * len(sample)
+    records, sources = check_vcf(chromosome, reference, sample, described)
+    reads = check_tsv(name, sample, check_fastq(name, settings), settings.get("fragments"))
+    check_sam(name, chromosome, reference, sources, reads, settings)
+    check_depth(sample, reads, settings)
     return sample, records
 
 
