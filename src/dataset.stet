@@ -120,6 +120,11 @@ fn cut_and_add_reads(
 
   claim sequencer.all_reads.calls.size <= 1 and sequencer.all_pairs.calls.size <= 1
 
+  // The mean depth of single reads is under three times the least.
+  claim before add_records<Read>(_, _, _, written, _) {
+    written.size * wanted.reads.length < 3 * wanted.reads.depth * planted.bases.size
+  }
+
   qualities = formats.qualities(wanted.reads.length, wanted.reads.error_rate)
   sam_file = sam.Writer(reference, name, planted.variants, qualities)
   if wanted.reads.fragments is some(lengths) {

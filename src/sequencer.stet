@@ -8,6 +8,9 @@ import ./reads { Read }
 pub fn all_reads(seed: Int, name: Str, bases: [Base], sequencing: Sequencing) -> List<Read> {
   claim fails == (bases.size < sequencing.length)
   claim if succeeds { reads.are_true_reads(bases, sequencing, result) }
+  claim if succeeds {
+    result.size * sequencing.length < 3 * sequencing.depth * bases.size
+  }
 
   if bases.size < sequencing.length {
     fail messages.too_short_for_reads(name, bases.size, sequencing.length)
